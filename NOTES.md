@@ -1,0 +1,14 @@
+# Notes
+
+## Open questions about the spec
+- **What is "the noise level"?** It's taken to be the root mean square of the errors in the measurements, in their own unit, and the same for all of them. A residual is a root mean square too, and the two are compared with no hidden margin.
+- **When is a component kept, damped or dropped?** Damping is gradual, so the words need cutoffs. A component is kept if at least 99% of it comes through, and dropped if at most 1% does.
+- **What comes back when no candidate explains the data?** The closest fit that was tried, inside an outcome of its own, so that a caller can't take it for a success.
+
+## Rules that must always hold
+1. With a known noise level, the signal that I get explains my measurements to within that level, and no stronger damping that was tried does.
+2. If no damping that was tried explains my measurements that closely, I'm told so, and only then.
+3. Every component is listed once, as kept, damped or dropped, and the word fits how much of it is in my signal.
+4. The noise bands and blur widths describe the signal that I was given, and don't make it look better than it is.
+5. With no noise level, the damping is the one that cross-validation scores best.
+6. Bad input is refused with a reason. I never get a NaN or an infinity as an answer.
