@@ -1,0 +1,29 @@
+// A dense matrix of finite numbers, with a row for each measurement and a column for each point of
+// the signal.
+
+import math
+import ./problem { Problem }
+import ./vector
+
+pub type Matrix { pub readonly rows: List<List<F64>>, pub readonly width: Size }
+  where rows.size >= 1 and width >= 1 and every row in rows { row.size == width }
+
+pub fn Matrix.new(take rows: List<List<F64>>) -> Matrix fails Problem {
+  first = rows.first() else fail :empty(:matrix)
+  width = first.size
+  if rows.find_where(row => row.size != width) is some(at) { fail :ragged_row(at) }
+  if width == 0 { fail :empty(:matrix) }
+  if rows.find_where(row => vector.find_not_finite(row) is not none) is some(at) {
+    fail :not_finite(:matrix, at)
+  }
+
+  Matrix { rows, width }
+}
+
+pub fn Matrix.height(self) -> Size { @rows.size }
+
+pub fn Matrix.times(self, signal: [F64]) -> List<F64> {
+  require signal.size == @width
+
+  @rows.map(row => math.dot(row, signal))
+}

@@ -1,0 +1,46 @@
+// The reasons that a call can be refused, and the checks on input that several calls share.
+
+import ./vector
+
+pub type Input = matrix | signal
+
+// Positions count from 0.
+pub type Problem =
+  | empty(Input)
+  | not_finite(Input, Int)  // For a matrix, the position is that of the row.
+  | ragged_row(Int)
+  | wrong_size(Input, Sizes)
+  | overflow
+
+pub data Sizes { expected: Int, given: Int }
+
+Problem is Shown {
+  fn text(self) -> Text {
+    match self {
+      :empty(input) => "there are no numbers in the {input.name}"
+      :not_finite(:matrix, row) => "row {row} of the matrix has a NaN or an infinity"
+      :not_finite(input, at) => "number {at} of the {input.name} is a NaN or an infinity"
+      :ragged_row(row) => "row {row} of the matrix isn't as long as the first"
+      :wrong_size(input, sizes) =>
+        "the {input.name} should have {sizes.expected} numbers, not {sizes.given}"
+      :overflow => "a result is too large for a float, so try other units"
+    }
+  }
+}
+
+pub fn check_numbers(input: Input, numbers: [F64], expected: Int) fails Problem {
+  claim succeeds == (numbers.size == expected and numbers.all(x => x.is_finite()))
+
+  if numbers.size != expected {
+    fail :wrong_size(input, Sizes { expected, given: numbers.size })
+  }
+
+  if vector.find_not_finite(numbers) is some(at) { fail :not_finite(input, at) }
+}
+
+// Finite input can still lead to a result that no float can hold.
+pub fn check_no_overflow(results: [F64]) fails Problem {
+  claim succeeds == results.all(x => x.is_finite())
+
+  if vector.find_not_finite(results) is not none { fail :overflow }
+}

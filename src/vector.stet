@@ -1,0 +1,30 @@
+// Arithmetic on lists of floats.
+
+import math
+
+// Returns the largest magnitude, or 0 for an empty list. It's NaN if any item is.
+pub fn peak(xs: [F64]) -> F64 {
+  var largest = 0.0
+  for x in xs {
+    if x.abs() > largest or x.is_nan() { largest = x.abs() }
+  }
+
+  largest
+}
+
+pub fn root_mean_square(xs: [F64]) -> F64 {
+  scale = peak(xs)
+  if scale == 0.0 { return 0.0 }
+
+  // Plain squares would overflow above 1e154, and vanish below 1e-162.
+  squares = math.sum_of(xs, x => (x / scale) * (x / scale))
+  scale * (squares / F64(xs.size)).sqrt()
+}
+
+pub fn find_not_finite(xs: [F64]) -> Int? { xs.find_where(x => not x.is_finite()) }
+
+expect root_mean_square([]) == 0.0
+expect root_mean_square([1.0, -7.0]).is_near(5.0, 1e-14)
+expect root_mean_square([1e300, -7e300]).is_near(5e300, 1e286)
+expect root_mean_square([1e-300, -7e-300]).is_near(5e-300, 1e-314)
+expect root_mean_square([0.0, F64.nan(), 0.0]).is_nan()

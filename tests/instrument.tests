@@ -1,0 +1,29 @@
+import unblur { Instrument, Problem, Sizes }
+
+test "each row of a matrix gives one measurement" {
+  instrument = Instrument.from_matrix([[1.0, 2.0], [0.0, -1.0], [0.5, 0.5]])
+  expect instrument.signal_size() == 2 and instrument.measurement_count() == 3
+  expect instrument.measure([4.0, 2.0]) == [8.0, -2.0, 3.0]
+}
+
+test "a matrix has to be a rectangle of finite numbers" {
+  expect Instrument.from_matrix([]) fails :empty(:matrix)
+  expect Instrument.from_matrix([[], []]) fails :empty(:matrix)
+  expect Instrument.from_matrix([[1.0], [2.0], [3.0, 4.0]]) fails :ragged_row(2)
+  expect Instrument.from_matrix([[1.0], [each(F64.nan(), F64.infinity())]]) fails :not_finite(
+    :matrix,
+    1,
+  )
+}
+
+test "a signal has to fit the instrument" {
+  instrument = Instrument.from_matrix([[1.0, 2.0]])
+  expect instrument.measure([1.0]) fails :wrong_size(:signal, Sizes { expected: 2, given: 1 })
+  expect instrument.measure([1.0, F64.nan()]) fails :not_finite(:signal, 1)
+  expect instrument.measure([1e308, 1e308]) fails :overflow
+}
+
+test "a problem reads as a sentence" {
+  problem = Problem.wrong_size(:signal, Sizes { expected: 2, given: 5 })
+  expect "{problem}" == "the signal should have 2 numbers, not 5"
+}
