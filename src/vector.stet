@@ -23,6 +23,12 @@ pub fn root_mean_square(xs: [F64]) -> F64 {
 
 pub fn find_not_finite(xs: [F64]) -> Int? { xs.find_where(x => not x.is_finite()) }
 
+pub simd fn add_scaled(edit sum: [F64], factor: F64, xs: [F64]) {
+  require sum.size == xs.size
+
+  for i in 0..sum.size { sum[i] += factor * xs[i] }
+}
+
 expect root_mean_square([]) == 0.0
 expect root_mean_square([1.0, -7.0]).is_near(5.0, 1e-14)
 expect root_mean_square([1e300, -7e300]).is_near(5e300, 1e286)
