@@ -1,0 +1,138 @@
+// The singular value decomposition, by the method of Golub, Kahan and Reinsch.
+
+import ./bidiagonal { Bidiagonal }
+import ./matrix { Matrix }
+import ./vector
+
+// The matrix turns `pattern` into `singular_value` times `response`. Both are unit vectors.
+pub data Mode { singular_value: F64, pattern: List<F64>, response: List<F64> }
+
+// Returns as many modes as the matrix has rows or columns, whichever is fewer, with the largest
+// singular value first. One that can't be told from rounding error is returned as exactly 0, and
+// one that's too large for a float as infinity.
+pub fn decompose(matrix: Matrix) -> List<Mode> {
+  claim result.size == min(matrix.height(), matrix.width)
+
+  // Scaling by a power of two is exact, and keeps the squares that follow in range.
+  (_, exponent) = vector.peak(matrix.rows.map(row => vector.peak(row))).frexp()
+  rows = matrix.rows.map(row => row.map(x => x.ldexp(-exponent)))
+
+  // A wide matrix is decomposed as its transpose, whose columns are its rows.
+  is_wide = matrix.width > matrix.height()
+  long_side = max(matrix.width, matrix.height())
+  columns = if is_wide { rows } else { List.filled_by(matrix.width, i => rows.map(row => row[i])) }
+  var form = bidiagonal.reduce(columns, long_side)
+  diagonalize(edit form)
+
+  rounding_error = F64.epsilon() * F64(long_side) * vector.peak(form.diagonal)
+  var modes = List.filled_by(form.diagonal.size, i => {
+    value = form.diagonal[i]
+    left = form.left[i].map(x => if value < 0.0 { -x } else { x })
+    Mode {
+      singular_value: if value.abs() > rounding_error { value.abs().ldexp(exponent) } else { 0.0 },
+      pattern: if is_wide { left } else { form.right[i] },
+      response: if is_wide { form.right[i] } else { left },
+    }
+  })
+
+  modes.sort_by(mode => -mode.singular_value)
+  modes
+}
+
+// A singular value usually takes two or three sweeps.
+const max_sweeps = 100
+
+// Rotates until nothing but rounding error is left above the diagonal.
+fn diagonalize(edit form: Bidiagonal) {
+  tolerance = F64.epsilon() * max(vector.peak(form.diagonal), vector.peak(form.above))
+  for last in reverse 1..form.diagonal.size {
+    var sweeps = 0
+    while form.above[last - 1].abs() > tolerance {
+      decreases max_sweeps - sweeps
+
+      if sweeps == max_sweeps { panic("the singular values didn't converge") }
+      sweeps += 1
+
+      // Nothing outside first..=last is coupled to it.
+      var first = last - 1
+      while first > 0 and form.above[first - 1].abs() > tolerance { first -= 1 }
+
+      // A sweep can't get past a zero on the diagonal, so the block is split at the last one.
+      match form.diagonal[first..last].find_last_where(x => x.abs() <= tolerance) {
+        some(offset) => clear_row(edit form, first + offset, last)
+        none => sweep(edit form, first, last)
+      }
+    }
+  }
+}
+
+// Zeroes a row whose diagonal entry is negligible, by rotating its other entry into the rows below.
+fn clear_row(edit form: Bidiagonal, row: Size, last: Size) {
+  var stray = replace(edit form.above[row], 0.0)
+  form.diagonal[row] = 0.0
+  for i in row + 1..=last {
+    turn = Rotation.zeroing(form.diagonal[i], stray)
+    form.diagonal[i] = turn.length
+    turn.mix(edit form.left, i, row)
+    if i < last { (form.above[i], stray) = turn.apply(form.above[i], 0.0) }
+  }
+}
+
+// One implicit QR step. The first rotation makes a bulge, and the rest chase it off the end.
+fn sweep(edit form: Bidiagonal, first: Size, last: Size) {
+  var lead = form.diagonal[first] * form.diagonal[first] - shift(form, first, last)
+  var bulge = form.diagonal[first] * form.above[first]
+  for i in first..last {
+    across = Rotation.zeroing(lead, bulge)
+    if i > first { form.above[i - 1] = across.length }
+    (lead, form.above[i]) = across.apply(form.diagonal[i], form.above[i])
+    (bulge, form.diagonal[i + 1]) = across.apply(0.0, form.diagonal[i + 1])
+    across.mix(edit form.right, i, i + 1)
+
+    down = Rotation.zeroing(lead, bulge)
+    form.diagonal[i] = down.length
+    (lead, form.diagonal[i + 1]) = down.apply(form.above[i], form.diagonal[i + 1])
+    if i + 1 < last {
+      (bulge, form.above[i + 1]) = down.apply(0.0, form.above[i + 1])
+    }
+
+    down.mix(edit form.left, i, i + 1)
+  }
+
+  form.above[last - 1] = lead
+}
+
+// Wilkinson's shift: of the two eigenvalues in the last corner of B'B, the one nearer its last
+// entry.
+fn shift(form: Bidiagonal, first: Size, last: Size) -> F64 {
+  outer = if last - 1 > first { form.above[last - 2] } else { 0.0 }
+  (upper, inner, lower) = (form.diagonal[last - 1], form.above[last - 1], form.diagonal[last])
+  top = upper * upper + outer * outer
+  bottom = lower * lower + inner * inner
+  coupling = upper * inner
+  half_gap = (top - bottom) / 2.0
+  bottom - coupling * coupling / (half_gap + half_gap.hypot(coupling).copysign(half_gap))
+}
+
+type Rotation { cos: F64, sin: F64, length: F64 }
+
+// Returns the rotation that takes (a, b) to (length, 0).
+fn Rotation.zeroing(a: F64, b: F64) -> Rotation {
+  length = a.hypot(b)
+
+  // Subnormal numbers have too few digits to give a cosine and a sine whose squares add up to 1.
+  if length < F64.smallest_normal() { return Rotation { cos: 1.0, sin: 0.0, length: a } }
+  Rotation { cos: a / length, sin: b / length, length }
+}
+
+fn Rotation.apply(self, a: F64, b: F64) -> (F64, F64) { (@cos * a + @sin * b, @cos * b - @sin * a) }
+
+fn Rotation.mix(self, edit vectors: [List<F64>], i: Size, j: Size) {
+  vectors.edit_two(i, j, (edit a, edit b) => @apply_to_all(edit a, edit b))
+}
+
+simd fn Rotation.apply_to_all(self, edit a: [F64], edit b: [F64]) {
+  require a.size == b.size
+
+  for i in 0..a.size { (a[i], b[i]) = @apply(a[i], b[i]) }
+}

@@ -1,0 +1,53 @@
+import math
+import ./helpers { Side, Texture, are_orthonormal, sample_rows }
+
+// Together, these properties define the decomposition.
+fn check_decomposition(rows: List<List<F64>>) {
+  modes = decompose(Matrix.new(rows))
+  expect modes.size == min(rows.size, rows[0].size)
+  expect are_orthonormal(modes.map(mode => mode.pattern))
+  expect are_orthonormal(modes.map(mode => mode.response))
+  expect modes.all(mode => mode.singular_value >= 0.0)
+  for i in 1..modes.size {
+    expect modes[i - 1].singular_value >= modes[i].singular_value
+  }
+
+  for i, row in rows {
+    for j, entry in row {
+      terms = modes.map(mode => mode.singular_value * mode.response[i] * mode.pattern[j])
+      expect math.exact_sum(terms).is_near(entry, 1e-13 * modes[0].singular_value)
+    }
+  }
+}
+
+test "the modes give back the matrix" (texture: Texture, height: Side, width: Side, seed: u16) {
+  check_decomposition(sample_rows(texture, height, width, seed))
+}
+
+test "the modes give back a larger matrix" {
+  (height, width) = each((40, 40), (45, 30), (30, 45))
+  check_decomposition(sample_rows(each(Texture.all), height, width, 1))
+}
+
+test "the size of the entries doesn't matter" {
+  scale = each(1e-290, 1e290)
+  check_decomposition(sample_rows(:dense, 6, 5, 2).map(row => row.map(x => x * scale)))
+}
+
+test "a zero anywhere on the diagonal doesn't stall the sweeps" {
+  zero_at = each(0..4)
+  check_decomposition(List.filled_by(4, i => List.filled_by(4, j => {
+    if j == i + 1 or (j == i and i != zero_at) { 1.0 } else { 0.0 }
+  })))
+}
+
+test "the singular values of a known matrix" {
+  modes = decompose(Matrix.new([[3.0, 2.0, 2.0], [2.0, 3.0, -2.0]]))
+  expect modes[0].singular_value.is_near(5.0, 1e-14)
+  expect modes[1].singular_value.is_near(3.0, 1e-14)
+}
+
+test "rounding error isn't mistaken for a singular value" (height: Side, width: Side) {
+  modes = decompose(Matrix.new(sample_rows(:rank_one, height, width, 0)))
+  expect modes.count(mode => mode.singular_value > 0.0) == 1
+}
