@@ -2,20 +2,55 @@
 
 pub module
 
+import ./src/choice
+import ./src/damping { ladder }
+import ./src/inversion
 import ./src/matrix { Matrix }
-import ./src/problem { check_no_overflow, check_numbers }
+import ./src/problem { check_damping, check_no_overflow, check_noise, check_numbers }
+import ./src/svd { Mode }
 
 pub type Problem = problem.Problem
 pub type Input = problem.Input
 pub type Sizes = problem.Sizes
+pub type Trial = choice.Trial
 
-// Describes how a signal is smeared into measurements.
-pub type Instrument { matrix: Matrix }
+pub type Outcome =
+  | recovered(Recovery)
+  // No damping that was tried explains the measurements to within the noise level, so the level is
+  // too low or the instrument is wrong. This holds the closest fit, which is often mostly noise.
+  | unexplained(Recovery)
+
+pub data Recovery {
+  signal: List<F64>,
+  // The damping that was chosen, in the unit of the matrix's entries.
+  damping: F64,
+  // The root mean square by which the signal, smeared again, misses the measurements.
+  residual: F64,
+  // Every damping that was tried, in the order that they were given.
+  trials: List<Trial>,
+}
+
+// Returns the recovery that the outcome holds, whether or not it can be trusted.
+pub fn Outcome.best_effort(self) -> read Recovery {
+  match self {
+    :recovered(recovery) | :unexplained(recovery) => recovery
+  }
+}
+
+// Describes how a signal is smeared into measurements. Making one is the slow step, so keep it if
+// you have several sets of measurements.
+pub type Instrument { matrix: Matrix, modes: List<Mode> }
+
+fn Instrument.new(take matrix: Matrix) -> Instrument fails Problem {
+  modes = svd.decompose(matrix)
+  check_no_overflow(modes.map(mode => mode.singular_value))
+  Instrument { matrix, modes }
+}
 
 // Each row gives one measurement, as a weight for each point of the signal. There may be more
 // measurements than points, or fewer.
 pub fn Instrument.from_matrix(take rows: List<List<F64>>) -> Instrument fails Problem {
-  Instrument { matrix: Matrix.new(rows) }
+  Instrument.new(Matrix.new(rows))
 }
 
 pub fn Instrument.signal_size(self) -> Size { @matrix.width }
@@ -28,4 +63,52 @@ pub fn Instrument.measure(self, signal: [F64]) -> List<F64> fails Problem {
   measurements = @matrix.times(signal)
   check_no_overflow(measurements)
   measurements
+}
+
+// Recovers the signal behind the measurements. `noise` is the root mean square of their errors, and
+// the damping is the strongest whose residual stays within it.
+//
+// Unless you give the `dampings` to try, they run from one that drops every component down to none
+// at all, with ten to each power of ten.
+pub fn Instrument.recover(self, measurements: [F64], noise: F64, dampings: [F64]? = none) -> Outcome
+    fails Problem {
+  check_numbers(:measurements, measurements, @measurement_count())
+  check_noise(noise)
+  trials = @try_dampings(measurements, @candidates(dampings))
+  match choice.strongest_within(trials, noise) {
+    some(at) => :recovered(@recovery(measurements, trials, at))
+    none => :unexplained(@recovery(measurements, trials, choice.closest(trials)))
+  }
+}
+
+fn Instrument.candidates(self, dampings: [F64]?) -> List<F64> fails Problem {
+  given = dampings else return ladder(@modes[0].singular_value)
+  if given.is_empty() { fail :empty(:dampings) }
+  for damping in given { check_damping(damping) }
+  copy given
+}
+
+fn Instrument.try_dampings(self, measurements: [F64], dampings: [F64]) -> List<Trial>
+    fails Problem {
+  amplitudes = inversion.amplitudes(@modes, measurements)
+  var trials = List<Trial>()
+  for damping in dampings {
+    // The modes would give the residual more cheaply, but only as it would be without rounding.
+    // Weak damping magnifies that until the signal misses by far more.
+    signal = inversion.signal(@modes, amplitudes, damping, @signal_size())
+    residual = @matrix.residual(signal, measurements)
+    if not residual.is_finite() { fail :overflow }
+    trials.push(Trial { damping, residual })
+  }
+
+  trials
+}
+
+fn Instrument.recovery(self, measurements: [F64], take trials: List<Trial>, chosen: Int) -> Recovery
+    fails Problem {
+  Trial { damping, residual } = trials[chosen]
+  amplitudes = inversion.amplitudes(@modes, measurements)
+  signal = inversion.signal(@modes, amplitudes, damping, @signal_size())
+  check_no_overflow(signal)
+  Recovery { signal, damping, residual, trials }
 }

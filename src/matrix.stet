@@ -27,3 +27,11 @@ pub fn Matrix.times(self, signal: [F64]) -> List<F64> {
 
   @rows.map(row => math.dot(row, signal))
 }
+
+// Returns the root mean square by which the signal misses the measurements.
+pub fn Matrix.residual(self, signal: [F64], measurements: [F64]) -> F64 {
+  require signal.size == @width, measurements.size == @height()
+
+  predicted = @times(signal)
+  vector.root_mean_square(List.filled_by(@height(), i => predicted[i] - measurements[i]))
+}

@@ -2,7 +2,7 @@
 
 import ./vector
 
-pub type Input = matrix | signal
+pub type Input = matrix | signal | measurements | dampings
 
 // Positions count from 0.
 pub type Problem =
@@ -10,6 +10,8 @@ pub type Problem =
   | not_finite(Input, Int)  // For a matrix, the position is that of the row.
   | ragged_row(Int)
   | wrong_size(Input, Sizes)
+  | bad_noise
+  | bad_damping(F64)
   | overflow
 
 pub data Sizes { expected: Int, given: Int }
@@ -23,6 +25,8 @@ Problem is Shown {
       :ragged_row(row) => "row {row} of the matrix isn't as long as the first"
       :wrong_size(input, sizes) =>
         "the {input.name} should have {sizes.expected} numbers, not {sizes.given}"
+      :bad_noise => "the noise level has to be a finite number that isn't negative"
+      :bad_damping(value) => "a damping has to be a finite number that isn't negative, not {value}"
       :overflow => "a result is too large for a float, so try other units"
     }
   }
@@ -36,6 +40,14 @@ pub fn check_numbers(input: Input, numbers: [F64], expected: Int) fails Problem 
   }
 
   if vector.find_not_finite(numbers) is some(at) { fail :not_finite(input, at) }
+}
+
+pub fn check_noise(noise: F64) fails Problem {
+  if not (noise.is_finite() and noise >= 0.0) { fail :bad_noise }
+}
+
+pub fn check_damping(damping: F64) fails Problem {
+  if not (damping.is_finite() and damping >= 0.0) { fail :bad_damping(damping) }
 }
 
 // Finite input can still lead to a result that no float can hold.

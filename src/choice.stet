@@ -1,0 +1,48 @@
+// The rules that pick one of the dampings that were tried. None of them assumes that the trials are
+// in order, or that the residual grows with the damping, which rounding can make untrue.
+
+// A damping that was tried.
+pub data Trial {
+  damping: F64,
+  // The root mean square by which this damping's signal misses the measurements.
+  residual: F64,
+}
+
+pub spec fn are_finite(trials: [Trial]) -> Bool {
+  every trial in trials { trial.damping.is_finite() and trial.residual.is_finite() }
+}
+
+// The discrepancy principle. Returns the position of the trial that it picks.
+pub fn strongest_within(trials: [Trial], noise: F64) -> Int? {
+  proved require are_finite(trials)
+
+  claim (result is none) == every trial in trials { not (trial.residual <= noise) }
+  claim if result is some(at) {
+    0 <= at < trials.size and trials[at].residual <= noise and every trial in trials {
+      if trial.residual <= noise { trial.damping <= trials[at].damping }
+    }
+  }
+
+  var best: Int? = none
+  for at, trial in trials {
+    is_stronger = if best is some(held) { trial.damping > trials[held].damping } else { true }
+    if trial.residual <= noise and is_stronger { best = at }
+  }
+
+  best
+}
+
+// Returns the position of the trial with the smallest residual.
+pub fn closest(trials: [Trial]) -> Int {
+  proved require trials.size >= 1 and are_finite(trials)
+
+  claim 0 <= result < trials.size
+  claim every trial in trials { trials[result].residual <= trial.residual }
+
+  var best = 0
+  for at, trial in trials {
+    if trial.residual < trials[best].residual { best = at }
+  }
+
+  best
+}

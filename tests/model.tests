@@ -1,0 +1,64 @@
+// A slow and plain version of the mathematics, which calls nothing in the package. It solves the
+// normal equations by elimination, and knows nothing of singular values.
+
+import random
+
+pub fn times(rows: [List<F64>], xs: [F64]) -> List<F64> {
+  rows.map(row => {
+    var sum = 0.0
+    for i, x in xs { sum += row[i] * x }
+    sum
+  })
+}
+
+pub fn transposed(rows: [List<F64>]) -> List<List<F64>> {
+  List.filled_by(rows[0].size, i => rows.map(row => row[i]))
+}
+
+// Returns (A'A + damping² I)⁻¹ A', which turns measurements into the damped signal. What's inverted
+// is positive definite, so it needs no pivoting.
+pub fn damped_inverse(rows: [List<F64>], damping: F64) -> List<List<F64>> {
+  columns = transposed(rows)
+  var system = columns.map(column => times(columns, column) + column)
+  for i in 0..columns.size { system[i][i] += damping * damping }
+
+  for i in 0..columns.size {
+    pivot_row = system[i].map(x => x / system[i][i])
+    system = system.map(row => List.filled_by(row.size, j => row[j] - row[i] * pivot_row[j]))
+    system[i] = pivot_row
+  }
+
+  system.map(row => copy row[columns.size..])
+}
+
+// Returns the root mean square of the differences.
+pub fn distance(a: [F64], b: [F64]) -> F64 {
+  expect a.size == b.size
+  var squares = 0.0
+  for i, x in a { squares += (x - b[i]) * (x - b[i]) }
+  (squares / F64(a.size)).sqrt()
+}
+
+pub fn with_noise(xs: [F64], deviation: F64, seed: Int) -> List<F64> {
+  var rng = random.new(seed)
+  xs.map(x => x + deviation * rng.normal())
+}
+
+pub fn noise(size: Size, seed: Int) -> List<F64> { with_noise(List.filled(size, 0.0), 1.0, seed) }
+
+// A smooth signal, and a blur whose plain inverse would ruin it.
+pub fn two_hills(size: Size) -> List<F64> {
+  List.filled_by(
+    size,
+    i => bell(F64(i) / F64(size) - 0.3, 0.07) + 0.6 * bell(F64(i) / F64(size) - 0.65, 0.1),
+  )
+}
+
+pub fn gaussian_blur(size: Size, deviation: F64) -> List<List<F64>> {
+  List.filled_by(
+    size,
+    i => List.filled_by(size, j => bell(F64(i - j), deviation) / (2.5 * deviation)),
+  )
+}
+
+fn bell(x: F64, deviation: F64) -> F64 { (-x * x / (2.0 * deviation * deviation)).exp() }
