@@ -3,6 +3,7 @@
 pub module
 
 import ./src/choice
+import ./src/components
 import ./src/damping { ladder }
 import ./src/inversion
 import ./src/matrix { Matrix }
@@ -13,6 +14,8 @@ pub type Problem = problem.Problem
 pub type Input = problem.Input
 pub type Sizes = problem.Sizes
 pub type Trial = choice.Trial
+pub type Component = components.Component
+pub type Fate = components.Fate
 
 pub type Outcome =
   | recovered(Recovery)
@@ -26,6 +29,8 @@ pub data Recovery {
   damping: F64,
   // The root mean square by which the signal, smeared again, misses the measurements.
   residual: F64,
+  // Every component, from the one that the instrument passes best to the one that it passes worst.
+  components: List<Component>,
   // Every damping that was tried, in the order that they were given.
   trials: List<Trial>,
 }
@@ -56,6 +61,12 @@ pub fn Instrument.from_matrix(take rows: List<List<F64>>) -> Instrument fails Pr
 pub fn Instrument.signal_size(self) -> Size { @matrix.width }
 
 pub fn Instrument.measurement_count(self) -> Size { @matrix.height() }
+
+// There are as many components as measurements or points, whichever is fewer.
+pub fn Instrument.component_count(self) -> Size { @modes.size }
+
+// Returns a component's shape in the signal, as a unit vector, or none if there's no such index.
+pub fn Instrument.pattern(self, index: Int) -> List<F64>? { @modes.get(index)?.pattern }
 
 // Returns what the instrument would measure for this signal if there were no noise.
 pub fn Instrument.measure(self, signal: [F64]) -> List<F64> fails Problem {
@@ -110,5 +121,11 @@ fn Instrument.recovery(self, measurements: [F64], take trials: List<Trial>, chos
   amplitudes = inversion.amplitudes(@modes, measurements)
   signal = inversion.signal(@modes, amplitudes, damping, @signal_size())
   check_no_overflow(signal)
-  Recovery { signal, damping, residual, trials }
+  Recovery {
+    signal,
+    damping,
+    residual,
+    components: components.list(@modes, amplitudes, damping),
+    trials,
+  }
 }

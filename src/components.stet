@@ -1,0 +1,42 @@
+// The account of what a damping does to each singular component.
+
+import ./damping { share }
+import ./svd { Mode }
+
+// A component is kept if at least 99% of it comes through, and dropped if at most 1% does.
+pub type Fate = kept | damped | dropped
+
+pub data Component {
+  // Its place in order of falling singular value, from 0.
+  index: Int,
+  // How strongly the instrument passes it. This is 0 if that can't be told from rounding error.
+  singular_value: F64,
+  // How much of it is in the measurements. Noise alone gives about the noise level, of either sign.
+  amplitude: F64,
+  // How much of it comes through into the recovered signal, from 0 to 1.
+  share: F64,
+  fate: Fate,
+}
+
+fn fate_of(share: F64) -> Fate {
+  if share >= 0.99 { :kept } else if share <= 0.01 { :dropped } else { :damped }
+}
+
+pub fn list(modes: [Mode], amplitudes: [F64], damping: F64) -> List<Component> {
+  require amplitudes.size == modes.size
+
+  List.filled_by(modes.size, index => {
+    singular_value = modes[index].singular_value
+    passed = share(singular_value, damping)
+    Component {
+      index,
+      singular_value,
+      amplitude: amplitudes[index],
+      share: passed,
+      fate: fate_of(passed),
+    }
+  })
+}
+
+expect fate_of(1.0) == :kept and fate_of(0.99) == :kept and fate_of(0.989) == :damped
+expect fate_of(0.0) == :dropped and fate_of(0.01) == :dropped and fate_of(0.011) == :damped
