@@ -8,6 +8,7 @@ import ./src/damping { ladder }
 import ./src/inversion
 import ./src/matrix { Matrix }
 import ./src/problem { check_damping, check_no_overflow, check_noise, check_numbers }
+import ./src/quality
 import ./src/svd { Mode }
 
 pub type Problem = problem.Problem
@@ -16,6 +17,8 @@ pub type Sizes = problem.Sizes
 pub type Trial = choice.Trial
 pub type Component = components.Component
 pub type Fate = components.Fate
+pub type Band = quality.Band
+pub type Blur = quality.Blur
 
 pub type Outcome =
   | recovered(Recovery)
@@ -25,12 +28,18 @@ pub type Outcome =
 
 pub data Recovery {
   signal: List<F64>,
+  // These two have an item for each point of the signal.
+  bands: List<Band>,
+  blur: List<Blur>,
+  // Every component, from the one that the instrument passes best to the one that it passes worst.
+  components: List<Component>,
   // The damping that was chosen, in the unit of the matrix's entries.
   damping: F64,
   // The root mean square by which the signal, smeared again, misses the measurements.
   residual: F64,
-  // Every component, from the one that the instrument passes best to the one that it passes worst.
-  components: List<Component>,
+  // The noise level that the bands assume. It's the one that was given, or the residual if the
+  // measurements are unexplained.
+  noise: F64,
   // Every damping that was tried, in the order that they were given.
   trials: List<Trial>,
 }
@@ -87,9 +96,20 @@ pub fn Instrument.recover(self, measurements: [F64], noise: F64, dampings: [F64]
   check_noise(noise)
   trials = @try_dampings(measurements, @candidates(dampings))
   match choice.strongest_within(trials, noise) {
-    some(at) => :recovered(@recovery(measurements, trials, at))
-    none => :unexplained(@recovery(measurements, trials, choice.closest(trials)))
+    some(at) => :recovered(@recovery(measurements, trials, at, noise))
+    none => {
+      at = choice.closest(trials)
+      :unexplained(@recovery(measurements, trials, at, trials[at].residual))
+    }
   }
+}
+
+// Returns the weight of each point of the true signal in one recovered point. Its `Blur` says how
+// many points are mixed in, and this shows which, such as an echo from far away.
+pub fn Instrument.blur_weights(self, point: Int, damping: F64) -> List<F64> fails Problem {
+  if not (0 <= point < @signal_size()) { fail :no_such_point(point) }
+  check_damping(damping)
+  quality.weights(@modes, damping, point, @signal_size())
 }
 
 fn Instrument.candidates(self, dampings: [F64]?) -> List<F64> fails Problem {
@@ -115,17 +135,25 @@ fn Instrument.try_dampings(self, measurements: [F64], dampings: [F64]) -> List<T
   trials
 }
 
-fn Instrument.recovery(self, measurements: [F64], take trials: List<Trial>, chosen: Int) -> Recovery
-    fails Problem {
+fn Instrument.recovery(
+  self,
+  measurements: [F64],
+  take trials: List<Trial>,
+  chosen: Int,
+  noise: F64,
+) -> Recovery fails Problem {
   Trial { damping, residual } = trials[chosen]
   amplitudes = inversion.amplitudes(@modes, measurements)
   signal = inversion.signal(@modes, amplitudes, damping, @signal_size())
   check_no_overflow(signal)
   Recovery {
     signal,
+    bands: quality.bands(@modes, damping, noise, signal),
+    blur: quality.blur(@modes, damping, @signal_size()),
+    components: components.list(@modes, amplitudes, damping),
     damping,
     residual,
-    components: components.list(@modes, amplitudes, damping),
+    noise,
     trials,
   }
 }

@@ -10,6 +10,12 @@ pub fn amplitudes(modes: [Mode], measurements: [F64]) -> List<F64> {
   modes.map(mode => math.dot(mode.response, measurements))
 }
 
+// Returns how much of a mode's pattern goes into the signal, for this much of its response.
+pub fn undo(mode: Mode, amplitude: F64, damping: F64) -> F64 {
+  if mode.singular_value == 0.0 { return 0.0 }
+  share(mode.singular_value, damping) * amplitude / mode.singular_value
+}
+
 pub fn signal(modes: [Mode], amplitudes: [F64], damping: F64, size: Size) -> List<F64> {
   require amplitudes.size == modes.size
 
@@ -17,9 +23,7 @@ pub fn signal(modes: [Mode], amplitudes: [F64], damping: F64, size: Size) -> Lis
 
   var sum = List.filled(size, 0.0)
   for i, mode in modes {
-    if mode.singular_value == 0.0 { continue }
-    weight = share(mode.singular_value, damping) * amplitudes[i] / mode.singular_value
-    vector.add_scaled(edit sum, weight, mode.pattern)
+    vector.add_scaled(edit sum, undo(mode, amplitudes[i], damping), mode.pattern)
   }
 
   sum

@@ -31,6 +31,8 @@ pub fn damped_inverse(rows: [List<F64>], damping: F64) -> List<List<F64>> {
   system.map(row => copy row[columns.size..])
 }
 
+pub fn sum_of_squares(xs: [F64]) -> F64 { times([copy xs], xs)[0] }
+
 // Returns the root mean square of the differences.
 pub fn distance(a: [F64], b: [F64]) -> F64 {
   expect a.size == b.size

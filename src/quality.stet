@@ -1,0 +1,77 @@
+// How far each recovered point can be trusted: how much noise is in it, and how blurred it still
+// is.
+
+import ./damping { share }
+import ./inversion { undo }
+import ./problem { Problem }
+import ./svd { Mode }
+import ./vector
+
+// How far noise moves a recovered point. It doesn't cover the blur that's left, so the true value
+// of a sharp peak can lie outside it.
+pub data Band {
+  // The standard deviation, if the measurements' errors are independent and equally large.
+  deviation: F64,
+  // These are 1.96 deviations to each side of the point, which covers 95% of Gaussian noise.
+  low: F64,
+  high: F64,
+}
+
+// A recovered point is a weighted sum of the true signal's points. This sums up those weights.
+pub data Blur {
+  // The weight of the point's own true value, from 0 to 1.
+  own_share: F64,
+  // How many points are mixed into it: the sum of the squared weights, over own_share squared. It's
+  // 1 for a sharp point, w for an average of w points, and at most the size of the signal. It's
+  // none if nothing of the point comes through.
+  width: F64?,
+}
+
+const deviations_for_95_percent = 1.96
+
+pub fn bands(modes: [Mode], damping: F64, noise: F64, signal: [F64]) -> List<Band> fails Problem {
+  // The noise in different modes is uncorrelated, so its variances add.
+  by_mode = modes.map(mode => undo(mode, noise, damping))
+  var bands = List<Band>()
+  for point, value in signal {
+    parts = List.filled_by(modes.size, i => by_mode[i] * modes[i].pattern[point])
+    deviation = vector.root_mean_square(parts) * F64(parts.size).sqrt()
+    reach = deviations_for_95_percent * deviation
+    band = Band { deviation, low: value - reach, high: value + reach }
+    if not (band.low.is_finite() and band.high.is_finite()) { fail :overflow }
+    bands.push(band)
+  }
+
+  bands
+}
+
+// Returns the weight of each true point in one recovered point, which is a row of the resolution
+// matrix.
+pub fn weights(modes: [Mode], damping: F64, point: Size, size: Size) -> List<F64> {
+  var sum = List.filled(size, 0.0)
+  for mode in modes {
+    factor = share(mode.singular_value, damping) * mode.pattern[point]
+    vector.add_scaled(edit sum, factor, mode.pattern)
+  }
+
+  sum
+}
+
+// The patterns are orthonormal, so this doesn't have to work out every point's weights.
+pub fn blur(modes: [Mode], damping: F64, size: Size) -> List<Blur> {
+  var own_shares = List.filled(size, 0.0), squared_weights = List.filled(size, 0.0)
+  for mode in modes {
+    passed = share(mode.singular_value, damping)
+    squares = mode.pattern.map(x => x * x)
+    vector.add_scaled(edit own_shares, passed, squares)
+    vector.add_scaled(edit squared_weights, passed * passed, squares)
+  }
+
+  List.filled_by(size, point => {
+    own_share = own_shares[point]
+    if own_share <= F64.epsilon() { return Blur { own_share, width: none } }
+
+    // The ratio passes the signal's size when other points outweigh this one.
+    Blur { own_share, width: min(squared_weights[point] / (own_share * own_share), F64(size)) }
+  })
+}

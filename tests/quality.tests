@@ -1,0 +1,89 @@
+import unblur { Blur, Instrument }
+import ../src/helpers { Side, Texture, sample_rows }
+import ./model
+
+test "bands and blur match the model" (
+  texture: Texture,
+  height: Side,
+  width: Side,
+  seed: u16,
+  step: Side,
+) {
+  rows = sample_rows(texture, height, width, seed)
+  damping = F64(step) / 8.0
+  instrument = Instrument.from_matrix(rows)
+  recovery = instrument.recover(model.noise(height, Int(seed) + 1), 0.7, [damping]).best_effort()
+  expect recovery.noise == max(0.7, recovery.residual)
+  expect recovery.bands.size == width and recovery.blur.size == width
+
+  for point, gains in model.damped_inverse(rows, damping) {
+    band = recovery.bands[point]
+    expect band.deviation.is_near(recovery.noise * model.sum_of_squares(gains).sqrt(), 1e-10)
+    expect band.low.is_near(recovery.signal[point] - 1.96 * band.deviation, 1e-12)
+    expect band.high.is_near(recovery.signal[point] + 1.96 * band.deviation, 1e-12)
+
+    weights = model.times(model.transposed(rows), gains)
+    own = weights[point]
+    expect model.distance(instrument.blur_weights(point, damping), weights) < 1e-10
+    expect recovery.blur[point].own_share.is_near(own, 1e-10)
+
+    // Below this, the model's own rounding would spoil the ratio.
+    if own > 1e-6 {
+      expected = min(model.sum_of_squares(weights) / (own * own), F64(width))
+      expect recovery.blur[point].width is some(found) and found.is_near(expected, 1e-5)
+    }
+  }
+}
+
+test "the bands hold the noiseless answer 95% of the time" {
+  instrument = Instrument.from_matrix(model.gaussian_blur(20, 1.5))
+  exact = instrument.measure(model.two_hills(20))
+  noiseless = instrument.recover(exact, 0.01, [0.01]).best_effort().signal
+  var inside = 0
+  for seed in 0..400 {
+    outcome = instrument.recover(model.with_noise(exact, 0.01, seed), 0.01, [0.01])
+    for point, band in outcome.best_effort().bands {
+      if band.low <= noiseless[point] <= band.high { inside += 1 }
+    }
+  }
+
+  expect (F64(inside) / 8000.0).is_near(0.95, 0.01)
+}
+
+fn undamped_blur(rows: List<List<F64>>) -> List<Blur> {
+  Instrument.from_matrix(rows).recover(rows.map(_ => 1.0), 0.1, [0.0]).best_effort().blur
+}
+
+test "a width counts the points that can't be told apart" {
+  blur = undamped_blur([[2.0, 0.0, 0.0, 0.0, 0.0], [0.0, 1.0, 1.0, 1.0, 0.0]])
+  expect blur[0].width is some(alone) and alone.is_near(1.0, 1e-12)
+  expect blur[1..4].all(each => each.width is some(width) and width.is_near(3.0, 1e-12))
+  expect blur[4].width is none
+}
+
+test "a point that's drowned by another is as wide as the signal" {
+  expect undamped_blur([[1.0, 0.01, 0.0]])[1].width == 3.0
+}
+
+test "stronger damping trades noise for blur" {
+  instrument = Instrument.from_matrix(model.gaussian_blur(30, 2.0))
+  measurements = instrument.measure(model.two_hills(30))
+  weak = instrument.recover(measurements, 0.1, [0.001]).best_effort()
+  strong = instrument.recover(measurements, 0.1, [0.1]).best_effort()
+  for point in 0..30 {
+    expect strong.bands[point].deviation < weak.bands[point].deviation
+    expect strong.blur[point].width is some(wide)
+      and weak.blur[point].width is some(narrow)
+      and wide > narrow
+  }
+}
+
+test "blur weights need a real point and a real damping" {
+  instrument = Instrument.from_matrix([[1.0, 2.0]])
+  expect instrument.blur_weights(each(-1, 2), 1.0) fails :no_such_point(_)
+  expect instrument.blur_weights(0, F64.nan()) fails :bad_damping(_)
+}
+
+test "a band that no float can hold is refused" {
+  expect Instrument.from_matrix([[1e-200]]).recover([0.0], 1e200) fails :overflow
+}
