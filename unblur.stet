@@ -6,6 +6,7 @@ import ./src/choice
 import ./src/components
 import ./src/damping { ladder }
 import ./src/inversion
+import ./src/kernel as kernels
 import ./src/matrix { Matrix }
 import ./src/problem { check_damping, check_no_overflow, check_noise, check_numbers }
 import ./src/quality
@@ -14,6 +15,7 @@ import ./src/svd { Mode }
 pub type Problem = problem.Problem
 pub type Input = problem.Input
 pub type Sizes = problem.Sizes
+pub type Edges = kernels.Edges
 pub type Trial = choice.Trial
 pub type Component = components.Component
 pub type Fate = components.Fate
@@ -65,6 +67,14 @@ fn Instrument.new(take matrix: Matrix) -> Instrument fails Problem {
 // measurements than points, or fewer.
 pub fn Instrument.from_matrix(take rows: List<List<F64>>) -> Instrument fails Problem {
   Instrument.new(Matrix.new(rows))
+}
+
+// The kernel is what a single point of height 1 is smeared into, and it's used without being
+// normalized. The point itself is at kernel[(kernel.size - 1) / 2], which is the middle, or just
+// before it if the size is even.
+pub fn Instrument.from_kernel(kernel: [F64], signal_size: Int, edges: Edges) -> Instrument
+    fails Problem {
+  Instrument.new(kernels.to_matrix(kernel, signal_size, edges))
 }
 
 pub fn Instrument.signal_size(self) -> Size { @matrix.width }

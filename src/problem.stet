@@ -2,7 +2,7 @@
 
 import ./vector
 
-pub type Input = matrix | signal | measurements | dampings
+pub type Input = matrix | kernel | signal | measurements | dampings
 
 // Positions count from 0.
 pub type Problem =

@@ -1,0 +1,55 @@
+// Turns a kernel, which smears every point alike, into a matrix.
+
+import ./matrix { Matrix }
+import ./problem { Problem, check_no_overflow, check_numbers }
+
+// What lies past the ends of the signal. The pictures are of a signal `a b c`.
+pub type Edges =
+  | zero    // 0 0 | a b c | 0 0
+  | repeat  // a a | a b c | c c
+  | mirror  // b a | a b c | c b
+  | wrap    // b c | a b c | a b
+  // Zeros too, but the measurements go on for as far as the smear reaches. So there are
+  // kernel.size - 1 more of them than there are points.
+  | full
+
+// Returns the point whose value the signal has at a position, or none if it's zero there.
+fn point_at(position: Int, size: Size, edges: Edges) -> Int? {
+  require size >= 1
+
+  claim if 0 <= position < size { result == position }
+  claim if result is some(point) { 0 <= point < size }
+
+  match edges {
+    :zero | :full => if 0 <= position < size { position } else { none }
+    :repeat => position.clamp(0, size - 1)
+    :wrap => position.floor_mod(size)
+    :mirror => {
+      phase = position.floor_mod(2 * size)
+      if phase < size { phase } else { 2 * size - 1 - phase }
+    }
+  }
+}
+
+pub fn to_matrix(kernel: [F64], signal_size: Int, edges: Edges) -> Matrix fails Problem {
+  if kernel.is_empty() { fail :empty(:kernel) }
+  if signal_size < 1 { fail :empty(:signal) }
+  check_numbers(:kernel, kernel, kernel.size)
+
+  height = if edges == :full { signal_size + kernel.size - 1 } else { signal_size }
+  center = if edges == :full { 0 } else { (kernel.size - 1) / 2 }
+  var rows = List<List<F64>>()
+  for measurement in 0..height {
+    var row = List.filled(signal_size, 0.0)
+    for tap, weight in kernel {
+      if point_at(measurement + center - tap, signal_size, edges) is some(point) {
+        row[point] += weight
+      }
+    }
+
+    check_no_overflow(row)
+    rows.push(row)
+  }
+
+  Matrix.new(rows)
+}

@@ -1,0 +1,83 @@
+import unblur { Edges, Instrument }
+import ../src/helpers { Side }
+import ./model
+
+fn smear(kernel: [F64], signal: [F64], edges: Edges) -> List<F64> {
+  Instrument.from_kernel(kernel, signal.size, edges).measure(signal)
+}
+
+test "a single point is smeared into the kernel, the right way round" {
+  spike = [0.0, 0.0, 1.0, 0.0, 0.0]
+  expect smear([1.0, 2.0, 3.0], spike, :zero) == [0.0, 1.0, 2.0, 3.0, 0.0]
+  expect smear([1.0, 2.0], spike, :zero) == [0.0, 0.0, 1.0, 2.0, 0.0]
+  expect smear([1.0, 2.0, 3.0], spike, :full) == [0.0, 0.0, 1.0, 2.0, 3.0, 0.0, 0.0]
+}
+
+test "each kind of edge matches its picture" {
+  two_to_the_right = [0.0, 0.0, 0.0, 0.0, 1.0]
+  (edges, right, left) = each(
+    (Edges.zero, [0.0, 0.0, 1.0], [3.0, 0.0, 0.0]),
+    (Edges.repeat, [1.0, 1.0, 1.0], [3.0, 3.0, 3.0]),
+    (Edges.mirror, [2.0, 1.0, 1.0], [3.0, 3.0, 2.0]),
+    (Edges.wrap, [2.0, 3.0, 1.0], [3.0, 1.0, 2.0]),
+  )
+
+  expect smear(two_to_the_right, [1.0, 2.0, 3.0], edges) == right
+  expect smear(two_to_the_right.reversed(), [1.0, 2.0, 3.0], edges) == left
+}
+
+test "a kernel of any length convolves the extended signal" (
+  taps: Side,
+  size: Side,
+  edges: Edges,
+  seed: u16,
+) {
+  kernel = model.noise(taps, seed)
+  signal = model.noise(size, Int(seed) + 1)
+
+  // There are 12 copies of the signal's length on each side, which is more than any kernel reaches.
+  var extended = List<F64>()
+  for tile in -12..=12 {
+    extended.extend(
+      if tile == 0 {
+        signal
+      } else {
+        match edges {
+          :zero | :full => signal.map(_ => 0.0)
+          :repeat => signal.map(_ => if tile < 0 { signal[0] } else { signal[size - 1] })
+          :mirror => if tile % 2 == 0 { signal } else { signal.reversed() }
+          :wrap => signal
+        }
+      }
+    )
+  }
+
+  var smeared = List.filled(extended.size + taps, 0.0)
+  for i, value in extended {
+    for j, weight in kernel { smeared[i + j] += value * weight }
+  }
+
+  start = 12 * size
+  expected = if edges == :full {
+    smeared[start..start + size + taps - 1]
+  } else {
+    smeared[start + (taps - 1) / 2..][..size]
+  }
+
+  expect model.distance(smear(kernel, signal, edges), expected) < 1e-13
+}
+
+test "a lopsided smear is undone" {
+  truth = model.two_hills(30)
+  instrument = Instrument.from_kernel([0.1, 0.6, 0.2, 0.1], 30, each(Edges.all))
+  :recovered(recovery) =
+    instrument.recover(instrument.measure(truth), 1e-9) else panic("unexplained")
+  expect model.distance(recovery.signal, truth) < 1e-7
+}
+
+test "a bad kernel or size is refused" {
+  expect Instrument.from_kernel([], 3, :zero) fails :empty(:kernel)
+  expect Instrument.from_kernel([1.0], each(0, -1), :full) fails :empty(:signal)
+  expect Instrument.from_kernel([1.0, F64.nan()], 3, :zero) fails :not_finite(:kernel, 1)
+  expect Instrument.from_kernel([1e308, 1e308], 1, :wrap) fails :overflow
+}
