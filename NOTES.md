@@ -4,6 +4,7 @@
 - **What is "the noise level"?** It's taken to be the root mean square of the errors in the measurements, in their own unit, and the same for all of them. A residual is a root mean square too, and the two are compared with no hidden margin.
 - **When is a component kept, damped or dropped?** Damping is gradual, so the words need cutoffs. A component is kept if at least 99% of it comes through, and dropped if at most 1% does.
 - **What comes back when no candidate explains the data?** The closest fit that was tried, inside an outcome of its own, so that a caller can't take it for a success.
+- **Which cross-validation?** The generalized kind, with each score raised by about two of its standard errors. On 40 heavily blurred points, the plain score picked a signal that was all noise in about one run in five, and this one in about one in twenty. It costs some sharpness when a mild blur hides a spiky signal with almost no noise.
 
 ## Rules that must always hold
 1. With a known noise level, the signal that I get explains my measurements to within that level, and no stronger damping that was tried does.

@@ -11,12 +11,15 @@ import ./src/matrix { Matrix }
 import ./src/problem { check_damping, check_no_overflow, check_noise, check_numbers }
 import ./src/quality
 import ./src/svd { Mode }
+import ./src/validation { out_of_reach, validate }
+import ./src/vector
 
 pub type Problem = problem.Problem
 pub type Input = problem.Input
 pub type Sizes = problem.Sizes
 pub type Edges = kernels.Edges
 pub type Trial = choice.Trial
+pub type Validation = validation.Validation
 pub type Component = components.Component
 pub type Fate = components.Fate
 pub type Band = quality.Band
@@ -27,6 +30,9 @@ pub type Outcome =
   // No damping that was tried explains the measurements to within the noise level, so the level is
   // too low or the instrument is wrong. This holds the closest fit, which is often mostly noise.
   | unexplained(Recovery)
+  // With no noise level, cross-validation couldn't tell signal from noise: no damping predicts the
+  // measurements better than zeros do. This holds the best that was tried, which is only a guess.
+  | undecided(Recovery)
 
 pub data Recovery {
   signal: List<F64>,
@@ -39,8 +45,8 @@ pub data Recovery {
   damping: F64,
   // The root mean square by which the signal, smeared again, misses the measurements.
   residual: F64,
-  // The noise level that the bands assume. It's the one that was given, or the residual if the
-  // measurements are unexplained.
+  // The noise level that the bands assume. It's the one that was given, or an estimate if none
+  // was. If the measurements are unexplained, it's the residual.
   noise: F64,
   // Every damping that was tried, in the order that they were given.
   trials: List<Trial>,
@@ -49,7 +55,7 @@ pub data Recovery {
 // Returns the recovery that the outcome holds, whether or not it can be trusted.
 pub fn Outcome.best_effort(self) -> read Recovery {
   match self {
-    :recovered(recovery) | :unexplained(recovery) => recovery
+    :recovered(recovery) | :unexplained(recovery) | :undecided(recovery) => recovery
   }
 }
 
@@ -96,21 +102,23 @@ pub fn Instrument.measure(self, signal: [F64]) -> List<F64> fails Problem {
 }
 
 // Recovers the signal behind the measurements. `noise` is the root mean square of their errors, and
-// the damping is the strongest whose residual stays within it.
+// the damping is the strongest whose residual stays within it. With no noise level, the damping is
+// the one that cross-validation scores best.
 //
 // Unless you give the `dampings` to try, they run from one that drops every component down to none
 // at all, with ten to each power of ten.
-pub fn Instrument.recover(self, measurements: [F64], noise: F64, dampings: [F64]? = none) -> Outcome
-    fails Problem {
+pub fn Instrument.recover(
+  self,
+  measurements: [F64],
+  noise: F64? = none,
+  dampings: [F64]? = none,
+) -> Outcome fails Problem {
   check_numbers(:measurements, measurements, @measurement_count())
-  check_noise(noise)
+  if noise is some(level) { check_noise(level) }
   trials = @try_dampings(measurements, @candidates(dampings))
-  match choice.strongest_within(trials, noise) {
-    some(at) => :recovered(@recovery(measurements, trials, at, noise))
-    none => {
-      at = choice.closest(trials)
-      :unexplained(@recovery(measurements, trials, at, trials[at].residual))
-    }
+  match noise {
+    some(level) => @choose_by_residual(measurements, trials, level)
+    none => @choose_by_validation(measurements, trials)
   }
 }
 
@@ -132,6 +140,7 @@ fn Instrument.candidates(self, dampings: [F64]?) -> List<F64> fails Problem {
 fn Instrument.try_dampings(self, measurements: [F64], dampings: [F64]) -> List<Trial>
     fails Problem {
   amplitudes = inversion.amplitudes(@modes, measurements)
+  unreached = out_of_reach(@modes, amplitudes, measurements)
   var trials = List<Trial>()
   for damping in dampings {
     // The modes would give the residual more cheaply, but only as it would be without rounding.
@@ -139,10 +148,38 @@ fn Instrument.try_dampings(self, measurements: [F64], dampings: [F64]) -> List<T
     signal = inversion.signal(@modes, amplitudes, damping, @signal_size())
     residual = @matrix.residual(signal, measurements)
     if not residual.is_finite() { fail :overflow }
-    trials.push(Trial { damping, residual })
+
+    judged = validate(@modes, amplitudes, unreached, measurements.size, damping)
+    if judged is some(found) and not found.score.is_finite() { fail :overflow }
+    trials.push(Trial { damping, residual, validation: judged })
   }
 
   trials
+}
+
+fn Instrument.choose_by_residual(
+  self,
+  measurements: [F64],
+  trials: List<Trial>,
+  noise: F64,
+) -> Outcome fails Problem {
+  if choice.strongest_within(trials, noise) is some(at) {
+    return :recovered(@recovery(measurements, trials, at, noise))
+  }
+
+  at = choice.closest(trials)
+  :unexplained(@recovery(measurements, trials, at, trials[at].residual))
+}
+
+fn Instrument.choose_by_validation(self, measurements: [F64], trials: List<Trial>) -> Outcome
+    fails Problem {
+  (at, best) = choice.best_validated(trials) else fail :noise_needed
+  recovery = @recovery(measurements, trials, at, best.noise)
+  if best.score < vector.root_mean_square(measurements) {
+    :recovered(recovery)
+  } else {
+    :undecided(recovery)
+  }
 }
 
 fn Instrument.recovery(
@@ -152,7 +189,7 @@ fn Instrument.recovery(
   chosen: Int,
   noise: F64,
 ) -> Recovery fails Problem {
-  Trial { damping, residual } = trials[chosen]
+  Trial { damping, residual, .. } = trials[chosen]
   amplitudes = inversion.amplitudes(@modes, measurements)
   signal = inversion.signal(@modes, amplitudes, damping, @signal_size())
   check_no_overflow(signal)

@@ -1,15 +1,23 @@
 // The rules that pick one of the dampings that were tried. None of them assumes that the trials are
 // in order, or that the residual grows with the damping, which rounding can make untrue.
 
+import ./validation { Validation }
+
 // A damping that was tried.
 pub data Trial {
   damping: F64,
   // The root mean square by which this damping's signal misses the measurements.
   residual: F64,
+  // This is none if the damping would fit any measurements exactly.
+  validation: Validation?,
 }
 
 pub spec fn are_finite(trials: [Trial]) -> Bool {
-  every trial in trials { trial.damping.is_finite() and trial.residual.is_finite() }
+  every trial in trials {
+    trial.damping.is_finite()
+      and trial.residual.is_finite()
+      and if trial.validation is some(found) { found.score.is_finite() }
+  }
 }
 
 // The discrepancy principle. Returns the position of the trial that it picks.
@@ -42,6 +50,29 @@ pub fn closest(trials: [Trial]) -> Int {
   var best = 0
   for at, trial in trials {
     if trial.residual < trials[best].residual { best = at }
+  }
+
+  best
+}
+
+// Returns the position of the trial with the lowest score, and its validation.
+pub fn best_validated(trials: [Trial]) -> (Int, Validation)? {
+  proved require are_finite(trials)
+
+  claim (result is none) == every trial in trials { trial.validation is none }
+  claim if result is some((at, best)) {
+    0 <= at < trials.size
+      and identical(trials[at].validation, some(best))
+      and every trial in trials {
+        if trial.validation is some(other) { best.score <= other.score }
+      }
+  }
+
+  var best: (Int, Validation)? = none
+  for at, trial in trials {
+    found = trial.validation else continue
+    is_better = if best is some((_, held)) { found.score < held.score } else { true }
+    if is_better { best = (at, found) }
   }
 
   best

@@ -8,6 +8,14 @@ pub fn share(singular_value: F64, damping: F64) -> F64 {
   1.0 / (1.0 + ratio * ratio)
 }
 
+// Returns 1 - share, without losing the digits of a small result.
+pub fn withheld(singular_value: F64, damping: F64) -> F64 {
+  if singular_value == 0.0 { return 1.0 }
+  if damping == 0.0 { return 0.0 }
+  ratio = singular_value / damping
+  1.0 / (1.0 + ratio * ratio)
+}
+
 const rungs_per_decade = 10
 
 // Returns dampings from 100 times the largest singular value, which drops every component, down to
@@ -29,6 +37,7 @@ pub fn ladder(largest_singular_value: F64) -> List<F64> {
 
 expect share(2.0, 0.0) == 1.0 and share(2.0, 2.0) == 0.5 and share(1e-200, 1e200) == 0.0
 expect share(0.0, 0.0) == 0.0
+expect withheld(0.0, 0.0) == 1.0 and withheld(1.0, 1e-20).is_near(1e-40, 1e-54)
 expect ladder(3.0).size == 182 and ladder(3.0)[0].is_near(300.0, 1e-12)
 expect ladder(3.0).reversed().is_sorted()
 expect ladder(0.0) == [0.0]

@@ -12,6 +12,7 @@ pub type Problem =
   | wrong_size(Input, Sizes)
   | bad_noise
   | bad_damping(F64)
+  | noise_needed
   | no_such_point(Int)
   | overflow
 
@@ -28,6 +29,7 @@ Problem is Shown {
         "the {input.name} should have {sizes.expected} numbers, not {sizes.given}"
       :bad_noise => "the noise level has to be a finite number that isn't negative"
       :bad_damping(value) => "a damping has to be a finite number that isn't negative, not {value}"
+      :noise_needed => "these dampings fit any measurements exactly, so they need a noise level"
       :no_such_point(point) => "the signal has no point {point}"
       :overflow => "a result is too large for a float, so try other units"
     }

@@ -35,7 +35,7 @@ pub fn bands(modes: [Mode], damping: F64, noise: F64, signal: [F64]) -> List<Ban
   var bands = List<Band>()
   for point, value in signal {
     parts = List.filled_by(modes.size, i => by_mode[i] * modes[i].pattern[point])
-    deviation = vector.root_mean_square(parts) * F64(parts.size).sqrt()
+    deviation = vector.length(parts)
     reach = deviations_for_95_percent * deviation
     band = Band { deviation, low: value - reach, high: value + reach }
     if not (band.low.is_finite() and band.high.is_finite()) { fail :overflow }

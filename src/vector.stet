@@ -21,6 +21,8 @@ pub fn root_mean_square(xs: [F64]) -> F64 {
   scale * (squares / F64(xs.size)).sqrt()
 }
 
+pub fn length(xs: [F64]) -> F64 { root_mean_square(xs) * F64(xs.size).sqrt() }
+
 pub fn find_not_finite(xs: [F64]) -> Int? { xs.find_where(x => not x.is_finite()) }
 
 pub simd fn add_scaled(edit sum: [F64], factor: F64, xs: [F64]) {

@@ -39,6 +39,7 @@ test "the damping is the strongest whose residual stays within the noise" (
       expect fitting.is_empty()
       expect recovery.trials.all(trial => trial.residual >= recovery.residual)
     }
+    :undecided(_) => panic("a known noise level always decides")
   }
 }
 
