@@ -2,6 +2,8 @@
 
 pub module
 
+part rules
+
 import ./src/choice
 import ./src/components
 import ./src/damping { ladder }
@@ -113,6 +115,28 @@ pub fn Instrument.recover(
   noise: F64? = none,
   dampings: [F64]? = none,
 ) -> Outcome fails Problem {
+  claim if @accepts(measurements, noise, dampings) {
+    succeeds or fails :overflow or (fails :noise_needed and noise is none)
+  } else {
+    fails
+  }
+
+  claim if succeeds and noise is some(level) { follows_noise_level(result, level) }
+  claim if succeeds and noise is none {
+    has_best_score(result.best_effort()) and result is not :unexplained(_)
+  }
+
+  claim if succeeds and dampings is some(given) {
+    tries_exactly(result.best_effort().trials, given)
+  }
+
+  claim if succeeds { @is_sound(result.best_effort()) }
+
+  // The residual that the rules judge is really that of the signal that's returned.
+  claim if succeeds {
+    result.best_effort().residual == @matrix.residual(result.best_effort().signal, measurements)
+  }
+
   check_numbers(:measurements, measurements, @measurement_count())
   if noise is some(level) { check_noise(level) }
   trials = @try_dampings(measurements, @candidates(dampings))
@@ -131,22 +155,44 @@ pub fn Instrument.blur_weights(self, point: Int, damping: F64) -> List<F64> fail
 }
 
 fn Instrument.candidates(self, dampings: [F64]?) -> List<F64> fails Problem {
+  claim if succeeds {
+    result.size >= 1 and every damping in result { damping.is_finite() }
+  }
+
+  claim if succeeds and dampings is some(given) { identical(result[..], given) }
+
   given = dampings else return ladder(@modes[0].singular_value)
   if given.is_empty() { fail :empty(:dampings) }
   for damping in given { check_damping(damping) }
   copy given
 }
 
+fn Instrument.signal_for(self, measurements: [F64], damping: F64) -> List<F64> {
+  inversion.signal(@modes, inversion.amplitudes(@modes, measurements), damping, @signal_size())
+}
+
 fn Instrument.try_dampings(self, measurements: [F64], dampings: [F64]) -> List<Trial>
     fails Problem {
+  proved require every damping in dampings { damping.is_finite() }
+
+  claim succeeds or fails :overflow
+  claim if succeeds {
+    tries_exactly(result, dampings) and choice.are_finite(result)
+  }
+
+  claim if succeeds {
+    every trial in result {
+      trial.residual == @matrix.residual(@signal_for(measurements, trial.damping), measurements)
+    }
+  }
+
   amplitudes = inversion.amplitudes(@modes, measurements)
   unreached = out_of_reach(@modes, amplitudes, measurements)
   var trials = List<Trial>()
   for damping in dampings {
     // The modes would give the residual more cheaply, but only as it would be without rounding.
     // Weak damping magnifies that until the signal misses by far more.
-    signal = inversion.signal(@modes, amplitudes, damping, @signal_size())
-    residual = @matrix.residual(signal, measurements)
+    residual = @matrix.residual(@signal_for(measurements, damping), measurements)
     if not residual.is_finite() { fail :overflow }
 
     judged = validate(@modes, amplitudes, unreached, measurements.size, damping)
@@ -163,6 +209,8 @@ fn Instrument.choose_by_residual(
   trials: List<Trial>,
   noise: F64,
 ) -> Outcome fails Problem {
+  proved require trials.size >= 1 and choice.are_finite(trials)
+
   if choice.strongest_within(trials, noise) is some(at) {
     return :recovered(@recovery(measurements, trials, at, noise))
   }
@@ -173,6 +221,8 @@ fn Instrument.choose_by_residual(
 
 fn Instrument.choose_by_validation(self, measurements: [F64], trials: List<Trial>) -> Outcome
     fails Problem {
+  proved require choice.are_finite(trials)
+
   (at, best) = choice.best_validated(trials) else fail :noise_needed
   recovery = @recovery(measurements, trials, at, best.noise)
   if best.score < vector.root_mean_square(measurements) {
@@ -189,9 +239,11 @@ fn Instrument.recovery(
   chosen: Int,
   noise: F64,
 ) -> Recovery fails Problem {
+  claim succeeds or fails :overflow
+
   Trial { damping, residual, .. } = trials[chosen]
   amplitudes = inversion.amplitudes(@modes, measurements)
-  signal = inversion.signal(@modes, amplitudes, damping, @signal_size())
+  signal = @signal_for(measurements, damping)
   check_no_overflow(signal)
   Recovery {
     signal,

@@ -22,8 +22,21 @@ fn fate_of(share: F64) -> Fate {
   if share >= 0.99 { :kept } else if share <= 0.01 { :dropped } else { :damped }
 }
 
+pub spec fn lists_each_once(components: [Component], modes: [Mode], damping: F64) -> Bool {
+  components.size == modes.size and every i, component in components {
+    component.index == i
+      and identical(component.singular_value, modes[i].singular_value)
+      and identical(component.share, share(modes[i].singular_value, damping))
+      and (component.fate == :kept) == (component.share >= 0.99)
+      and (component.fate == :dropped) == (component.share <= 0.01)
+      and if component.singular_value == 0.0 { component.fate == :dropped }
+  }
+}
+
 pub fn list(modes: [Mode], amplitudes: [F64], damping: F64) -> List<Component> {
   require amplitudes.size == modes.size
+
+  claim lists_each_once(result, modes, damping)
 
   List.filled_by(modes.size, index => {
     singular_value = modes[index].singular_value

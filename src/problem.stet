@@ -56,7 +56,7 @@ pub fn check_damping(damping: F64) fails Problem {
 
 // Finite input can still lead to a result that no float can hold.
 pub fn check_no_overflow(results: [F64]) fails Problem {
-  claim succeeds == results.all(x => x.is_finite())
+  claim if results.all(x => x.is_finite()) { succeeds } else { fails :overflow }
 
   if vector.find_not_finite(results) is not none { fail :overflow }
 }

@@ -30,6 +30,12 @@ pub data Blur {
 const deviations_for_95_percent = 1.96
 
 pub fn bands(modes: [Mode], damping: F64, noise: F64, signal: [F64]) -> List<Band> fails Problem {
+  claim succeeds or fails :overflow
+  claim if succeeds {
+    result.size == signal.size
+      and every band in result { band.low.is_finite() and band.high.is_finite() }
+  }
+
   // The noise in different modes is uncorrelated, so its variances add.
   by_mode = modes.map(mode => undo(mode, noise, damping))
   var bands = List<Band>()
@@ -59,6 +65,8 @@ pub fn weights(modes: [Mode], damping: F64, point: Size, size: Size) -> List<F64
 
 // The patterns are orthonormal, so this doesn't have to work out every point's weights.
 pub fn blur(modes: [Mode], damping: F64, size: Size) -> List<Blur> {
+  claim result.size == size
+
   var own_shares = List.filled(size, 0.0), squared_weights = List.filled(size, 0.0)
   for mode in modes {
     passed = share(mode.singular_value, damping)

@@ -1,0 +1,59 @@
+// The terms in which `recover` states its claims. None of this is compiled.
+
+part of unblur
+
+// The verdict is right, and the damping is the strongest that fits, or else the closest.
+spec fn follows_noise_level(outcome: Outcome, noise: F64) -> Bool {
+  match outcome {
+    :recovered(found) => found.residual <= noise
+      and every trial in found.trials { trial.damping <= found.damping or trial.residual > noise }
+    :unexplained(found) => every trial in found.trials {
+      trial.residual > noise and trial.residual >= found.residual
+    }
+    :undecided(_) => false
+  }
+}
+
+spec fn has_best_score(found: Recovery) -> Bool {
+  any chosen in found.trials {
+    chosen.damping == found.damping
+      and chosen.validation is some(best)
+      and every trial in found.trials {
+        if trial.validation is some(other) { best.score <= other.score }
+      }
+  }
+}
+
+spec fn was_tried(found: Recovery) -> Bool {
+  any trial in found.trials {
+    trial.damping == found.damping and trial.residual == found.residual
+  }
+}
+
+spec fn tries_exactly(trials: [Trial], dampings: [F64]) -> Bool {
+  trials.size == dampings.size and every i in 0..trials.size { trials[i].damping == dampings[i] }
+}
+
+spec fn Instrument.accepts(self, measurements: [F64], noise: F64?, dampings: [F64]?) -> Bool {
+  measurements.size == @matrix.rows.size
+    and (every value in measurements { value.is_finite() })
+    and (if noise is some(level) { level.is_finite() and level >= 0.0 })
+    and if dampings is some(given) {
+      given.size >= 1 and every damping in given { damping.is_finite() and damping >= 0.0 }
+    }
+}
+
+spec fn is_finite(found: Recovery) -> Bool {
+  (every value in found.signal { value.is_finite() })
+    and every band in found.bands { band.low.is_finite() and band.high.is_finite() }
+}
+
+// What holds of a recovery however its damping was chosen.
+spec fn Instrument.is_sound(self, found: Recovery) -> Bool {
+  was_tried(found)
+    and is_finite(found)
+    and components.lists_each_once(found.components, @modes, found.damping)
+    and found.signal.size == @matrix.width
+    and found.bands.size == @matrix.width
+    and found.blur.size == @matrix.width
+}
