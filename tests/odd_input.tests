@@ -1,0 +1,70 @@
+import unblur { Instrument, Outcome, Problem }
+import ../src/helpers { Side, Texture, sample_rows }
+import ./model
+
+type Exponent = Int where -1074 <= it <= 1020
+
+test "a change of units changes nothing else" (
+  texture: Texture,
+  height: Side,
+  width: Side,
+  seed: u16,
+  is_known: Bool,
+) {
+  rows = sample_rows(texture, height, width, seed)
+  measurements = model.noise(height, Int(seed) + 1)
+  plain = Instrument.from_matrix(rows).recover(measurements, if is_known { 0.5 } else { none })
+
+  // Powers of two are exact, and the squares of these don't fit in a float.
+  (a, b) = each((600, 700), (-700, -600))
+  instrument = Instrument.from_matrix(rows.map(row => row.map(x => x.ldexp(a))))
+  scaled = instrument.recover(
+    measurements.map(x => x.ldexp(b)),
+    if is_known { (0.5).ldexp(b) } else { none },
+  )
+
+  (before, after) = (plain.best_effort(), scaled.best_effort())
+  expect (plain is :recovered(_)) == (scaled is :recovered(_))
+  expect after.damping == before.damping.ldexp(a)
+  expect after.signal == before.signal.map(x => x.ldexp(b - a))
+  expect after.blur == before.blur
+}
+
+test "numbers of any size give finite answers or an overflow" (
+  texture: Texture,
+  height: Side,
+  width: Side,
+  seed: u16,
+  matrix_scale: Exponent,
+  data_scale: Exponent,
+  noise_scale: Exponent?,
+) {
+  rows = sample_rows(texture, height, width, seed).map(row => row.map(x => x.ldexp(matrix_scale)))
+  measurements = model.noise(height, Int(seed) + 1).map(x => x.ldexp(data_scale))
+  noise = noise_scale.map(exponent => (1.0).ldexp(exponent))
+  outcome = Instrument.from_matrix(rows).recover(measurements, noise) catch :overflow {
+    // An overflow needs a number that's near the limit, or a quotient that is.
+    loudest = max(data_scale, noise_scale else data_scale)
+    expect max(matrix_scale, loudest) > 950 or loudest - matrix_scale > 900
+    return
+  }
+
+  found = outcome.best_effort()
+  var numbers = found.signal + [found.damping, found.residual, found.noise]
+  for band in found.bands { numbers.extend([band.deviation, band.low, band.high]) }
+  for blur in found.blur { numbers.extend([blur.own_share, blur.width else 1.0]) }
+  for component in found.components {
+    numbers.extend([component.singular_value, component.amplitude, component.share])
+  }
+
+  expect numbers.all(x => x.is_finite())
+}
+
+test "any floats at all are refused or answered, with no panic" (
+  entries: [F64; 6],
+  measurements: [F64; 3],
+  noise: F64?,
+) {
+  rows = List.filled_by(3, i => copy entries[2 * i..2 * i + 2])
+  _ = Instrument.from_matrix(rows).recover(measurements, noise) catch _ { return }
+}
