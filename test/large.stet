@@ -1,0 +1,22 @@
+// Recovers a signal of a realistic size, with the noise level known and unknown.
+
+import random
+import unblur { Instrument }
+
+const points = 1000
+
+fn main() {
+  truth = List.filled_by(points, i => (F64(i) / 25.0).sin())
+  kernel = List.filled_by(41, i => (-F64((i - 20) * (i - 20)) / 50.0).exp() / 12.5)
+  instrument = Instrument.from_kernel(kernel, points, :mirror)
+  var rng = random.new(1)
+  measurements = instrument.measure(truth).map(x => x + 0.01 * rng.normal())
+
+  for noise in [some(0.011), none] {
+    :recovered(found) = instrument.recover(measurements, noise) else panic("nothing was recovered")
+    if found.components.size != points { panic("a component is missing") }
+    for i, value in found.signal {
+      if not value.is_near(truth[i], 0.15) { panic("point {i} is {value}, not {truth[i]}") }
+    }
+  }
+}
