@@ -5,6 +5,7 @@
 - **When is a component kept, damped or dropped?** Damping is gradual, so the words need cutoffs. A component is kept if at least 99% of it comes through, and dropped if at most 1% does.
 - **What comes back when no candidate explains the data?** The closest fit that was tried, inside an outcome of its own, so that a caller can't take it for a success.
 - **Which cross-validation?** The generalized kind, with each score raised by about two of its standard errors. On 40 heavily blurred points, the plain score picked a signal that was all noise in about one run in five, and this one in about one in twenty. It costs some sharpness when a mild blur hides a spiky signal with almost no noise.
+- **What is "how widely a point is blurred"?** It's a count of the points that are mixed into it, and not a distance, since a matrix's columns needn't lie along a line. `blur_weights` shows which points they are.
 
 ## Rules that must always hold
 1. With a known noise level, the signal that I get explains my measurements to within that level, and no stronger damping that was tried does.
@@ -13,3 +14,12 @@
 4. The noise bands and blur widths describe the signal that I was given, and don't make it look better than it is.
 5. With no noise level, the damping is the one that cross-validation scores best.
 6. Bad input is refused with a reason. I never get a NaN or an infinity as an answer.
+
+## Other rules
+- There are as many components as measurements or points, whichever is fewer. With fewer measurements, the detail that's never measured isn't a component, and shows in the widths.
+- A singular value counts as 0 if it's at most 2.2e-16 times the largest, times the matrix's longer side. Its component is dropped whatever the damping.
+- A residual that equals the noise level is within it. Rounding counts toward a residual, so a level of 0 is accepted, but is usually unexplained.
+- If scores or closest fits tie, the damping that was tried first wins. The default ones are tried strongest first.
+- The bands of an unexplained outcome assume its residual as the noise level, since the data contradict the level that was given.
+- A kernel isn't normalized, and one of even size is centered just before its middle.
+- If any damping that's tried overflows, the whole call fails, even if that damping wouldn't have been chosen.
