@@ -52,13 +52,13 @@ Bad input fails with a `Problem` that says what's wrong. Each outcome holds a `R
 - **Making an instrument is the slow step,** so reuse it. It took 2 s for 1,000 points, 14 s for 2,000 and 3 minutes (and 600 MB) for 4,000. A recovery of 1,000 points then took 0.3 s. A kernel costs as much as a matrix, so this suits spectra and profiles, and not whole photographs.
 
 ## What's proved
-These hold for every call of `recover` that returns (rules.stet has the terms).
+These hold for every call of `recover` that doesn't panic (rules.stet has the terms).
 - With a noise level, the outcome is `:recovered` exactly when some damping that was tried has a residual within it, and then no stronger one has. Otherwise it's `:unexplained`, and holds the closest fit.
 - Each residual is worked out from that damping's own signal, and the one that's reported is from the signal that you get. If you give the dampings, exactly those are tried.
 - With no noise level, no damping that was tried has a better score than the one that was chosen.
-- Every component of the decomposition is listed once, in order, and its fate matches its share at the chosen damping. One that the instrument can't see is dropped.
-- There's a value, a band and a blur for each point. Bad input is refused, and good input only if a result overflows, or if there's no noise level and none of your dampings can be cross-validated.
+- Every component of the decomposition is listed once, and its fate matches its share at the chosen damping. One that the instrument can't see is dropped.
+- There's a value, a band and a blur for each point. Bad measurements, noise levels and dampings are refused. Good ones can only fail with `:overflow`, or with `:noise_needed` if there's no noise level.
 
 ## What's checked or tested
 - It's checked on every call that the signal and its bands are finite. It's also checked that the decomposition converges, and that indexes are in range: a failure there would be a bug, and panics.
-- The arithmetic is only tested: the decomposition, kernels, signals, residuals, scores, noise estimates, bands and widths, and so is the choice of `:undecided`. The decomposition has to give back generated matrices, the rest is compared with plain versions that use no singular values, and simulated noise has to stay inside the bands 95% of the time.
+- The arithmetic is only tested: the decomposition, kernels, signals, residuals, scores, noise estimates, bands and widths, and so are the order of the components, the choice of `:undecided`, and when those two failures happen. The decomposition has to give back generated matrices, the rest is compared with plain versions that use no singular values, and simulated noise has to stay inside the bands 95% of the time.

@@ -132,9 +132,19 @@ pub fn Instrument.recover(
 
   claim if succeeds { @is_sound(result.best_effort()) }
 
-  // The residual that the rules judge is really that of the signal that's returned.
+  // The residuals that the rules judge are really those of the signals.
   claim if succeeds {
     result.best_effort().residual == @matrix.residual(result.best_effort().signal, measurements)
+  }
+
+  claim if succeeds {
+    every trial in result.best_effort().trials {
+      trial.residual == @matrix.residual(@signal_for(measurements, trial.damping), measurements)
+    }
+  }
+
+  claim if succeeds {
+    identical(result.best_effort().signal, @signal_for(measurements, result.best_effort().damping))
   }
 
   check_numbers(:measurements, measurements, @measurement_count())
