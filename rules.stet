@@ -2,12 +2,14 @@
 
 part of unblur
 
-// The verdict is right, and the damping is the strongest that fits, or else the closest.
+// The verdict is right, and the damping is the strongest that fits, or else the closest. The bands
+// assume the level, or the residual if that's larger.
 spec fn follows_noise_level(outcome: Outcome, noise: F64) -> Bool {
   match outcome {
     :recovered(found) => found.residual <= noise
+      and found.noise == noise
       and every trial in found.trials { trial.damping <= found.damping or trial.residual > noise }
-    :unexplained(found) => every trial in found.trials {
+    :unexplained(found) => found.noise == found.residual and every trial in found.trials {
       trial.residual > noise and trial.residual >= found.residual
     }
     :undecided(_) => false
@@ -18,6 +20,7 @@ spec fn has_best_score(found: Recovery) -> Bool {
   any chosen in found.trials {
     chosen.damping == found.damping
       and chosen.validation is some(best)
+      and identical(found.noise, best.noise)
       and every trial in found.trials {
         if trial.validation is some(other) { best.score <= other.score }
       }

@@ -147,6 +147,19 @@ pub fn Instrument.recover(
     identical(result.best_effort().signal, @signal_for(measurements, result.best_effort().damping))
   }
 
+  // The bands, widths and amplitudes describe that same signal, and no other that was tried.
+  claim if succeeds {
+    found = result.best_effort()
+    identical(found.blur, quality.blur(@modes, found.damping, @signal_size()))
+      and identical(found.bands, quality.bands(@modes, found.damping, found.noise, found.signal))
+  }
+
+  claim if succeeds {
+    every i, component in result.best_effort().components {
+      identical(component.amplitude, inversion.amplitudes(@modes, measurements)[i])
+    }
+  }
+
   check_numbers(:measurements, measurements, @measurement_count())
   if noise is some(level) { check_noise(level) }
   trials = @try_dampings(measurements, @candidates(dampings))

@@ -37,6 +37,7 @@ pub fn list(modes: [Mode], amplitudes: [F64], damping: F64) -> List<Component> {
   require amplitudes.size == modes.size
 
   claim lists_each_once(result, modes, damping)
+  claim every i, component in result { identical(component.amplitude, amplitudes[i]) }
 
   List.filled_by(modes.size, index => {
     singular_value = modes[index].singular_value

@@ -1,4 +1,4 @@
-import unblur { Blur, Instrument }
+import unblur { Blur, Instrument, Recovery }
 import ../src/helpers { Side, Texture, sample_rows }
 import ./model
 
@@ -14,6 +14,33 @@ test "bands and blur match the model" (
   instrument = Instrument.from_matrix(rows)
   recovery = instrument.recover(model.noise(height, Int(seed) + 1), 0.7, [damping]).best_effort()
   expect recovery.noise == max(0.7, recovery.residual)
+  check_against_model(instrument, rows, recovery)
+}
+
+test "bands and blur are those of the chosen damping, wherever it is in the list" {
+  rows = model.gaussian_blur(12, 1.5)
+  instrument = Instrument.from_matrix(rows)
+  measurements = model.with_noise(instrument.measure(model.two_hills(12)), 0.03, 1)
+  dampings = each([0.05, 3.0, 1.0], [3.0, 0.05, 1.0], [3.0, 1.0, 0.05])
+  outcome = instrument.recover(measurements, each(some(0.1), some(1e-6), none), dampings)
+  expect outcome.best_effort().damping == 0.05
+  check_against_model(instrument, rows, outcome.best_effort())
+}
+
+test "the default dampings don't make a damped signal look sharp" {
+  rows = model.gaussian_blur(30, 2.0)
+  instrument = Instrument.from_matrix(rows)
+  measurements = model.with_noise(instrument.measure(model.two_hills(30)), 0.03, 1)
+  :recovered(found) =
+    instrument.recover(measurements, each(some(0.04), none)) else panic("wrong outcome")
+  check_against_model(instrument, rows, found)
+
+  // The two end points are narrower, since they have neighbors on one side only.
+  expect found.blur[1..29].all(blur => blur.width is some(width) and width > 2.0)
+}
+
+fn check_against_model(instrument: Instrument, rows: [List<F64>], recovery: Recovery) {
+  (width, damping) = (rows[0].size, recovery.damping)
   expect recovery.bands.size == width and recovery.blur.size == width
 
   for point, gains in model.damped_inverse(rows, damping) {
