@@ -9,20 +9,31 @@ spec fn follows_noise_level(outcome: Outcome, noise: F64) -> Bool {
     :recovered(found) => found.residual <= noise
       and found.noise == noise
       and every trial in found.trials { trial.damping <= found.damping or trial.residual > noise }
-    :unexplained(found) => found.noise == found.residual and every trial in found.trials {
-      trial.residual > noise and trial.residual >= found.residual
-    }
+    :unexplained(found) => found.noise == found.residual
+      and is_first_closest(found)
+      and every trial in found.trials { trial.residual > noise }
     :undecided(_) => false
   }
 }
 
+spec fn is_first_closest(found: Recovery) -> Bool {
+  any at, chosen in found.trials {
+    chosen.damping == found.damping
+      and (every trial in found.trials { found.residual <= trial.residual })
+      and every earlier in 0..at { found.residual < found.trials[earlier].residual }
+  }
+}
+
+// No score is better than the chosen one, and none before it is as good.
 spec fn has_best_score(found: Recovery) -> Bool {
-  any chosen in found.trials {
+  any at, chosen in found.trials {
     chosen.damping == found.damping
       and chosen.validation is some(best)
       and identical(found.noise, best.noise)
-      and every trial in found.trials {
-        if trial.validation is some(other) { best.score <= other.score }
+      and every i, trial in found.trials {
+        if trial.validation is some(other) {
+          if i < at { best.score < other.score } else { best.score <= other.score }
+        }
       }
   }
 }

@@ -40,12 +40,13 @@ pub fn strongest_within(trials: [Trial], noise: F64) -> Int? {
   best
 }
 
-// Returns the position of the trial with the smallest residual.
+// Returns the position of the first trial with the smallest residual.
 pub fn closest(trials: [Trial]) -> Int {
   proved require trials.size >= 1 and are_finite(trials)
 
   claim 0 <= result < trials.size
   claim every trial in trials { trials[result].residual <= trial.residual }
+  claim every earlier in 0..result { trials[result].residual < trials[earlier].residual }
 
   var best = 0
   for at, trial in trials {
@@ -55,7 +56,7 @@ pub fn closest(trials: [Trial]) -> Int {
   best
 }
 
-// Returns the position of the trial with the lowest score, and its validation.
+// Returns the position of the first trial with the lowest score, and its validation.
 pub fn best_validated(trials: [Trial]) -> (Int, Validation)? {
   proved require are_finite(trials)
 
@@ -66,6 +67,12 @@ pub fn best_validated(trials: [Trial]) -> (Int, Validation)? {
       and every trial in trials {
         if trial.validation is some(other) { best.score <= other.score }
       }
+  }
+
+  claim if result is some((at, best)) {
+    every earlier in 0..at {
+      if trials[earlier].validation is some(other) { best.score < other.score }
+    }
   }
 
   var best: (Int, Validation)? = none

@@ -71,6 +71,13 @@ test "measurements that disagree by more than the noise are unexplained" {
   expect twice.recover([1.0, 3.0], 1.1) is :recovered(_)
 }
 
+test "of several closest fits, the first that was tried wins" {
+  // No damping changes what a blind instrument recovers.
+  dampings = each([2.0, 3.0, 1.0], [1.0, 2.0, 3.0], [3.0, 2.0, 1.0])
+  outcome = Instrument.from_matrix([[0.0]]).recover([1.0], 0.5, dampings)
+  expect outcome is :unexplained(closest) and closest.damping == dampings[0]
+}
+
 test "a fit that only exists without rounding doesn't count" {
   // This matrix has an inverse, but the signal would need some 25 digits to fit so closely.
   instrument = Instrument.from_matrix(model.gaussian_blur(40, 2.5))

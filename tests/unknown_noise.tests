@@ -89,6 +89,13 @@ test "it's undecided when nothing sets signal apart from noise" {
   expect Instrument.from_matrix([[0.0]]).recover([3.0]) is :undecided(_)
 }
 
+test "of several best scores, the first that was tried wins" {
+  // A single measurement scores the same under any damping but 0, which has no score.
+  dampings = each([0.0, 2.0, 3.0, 1.0], [0.0, 1.0, 2.0, 3.0], [0.0, 3.0, 2.0, 1.0])
+  outcome = Instrument.from_matrix([[1.0]]).recover([1.0], none, dampings)
+  expect outcome.best_effort().damping == dampings[1]
+}
+
 test "a damping that fits anything can't be cross-validated" {
   instrument = Instrument.from_matrix([[1.0, 0.5], [0.5, 1.0]])
   expect instrument.recover([1.0, 2.0], dampings: [0.0]) fails :noise_needed
