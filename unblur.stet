@@ -130,6 +130,13 @@ pub fn Instrument.recover(
     tries_exactly(result.best_effort().trials, given)
   }
 
+  // With the default dampings, it never gives up before it has tried the plain inverse.
+  claim if succeeds and dampings is none {
+    trials = result.best_effort().trials
+    tries_exactly(trials, ladder(@modes[0].singular_value))
+      and trials[trials.size - 1].damping == 0.0
+  }
+
   claim if succeeds { @is_sound(result.best_effort()) }
 
   // The residuals that the rules judge are really those of the signals.
@@ -183,6 +190,7 @@ fn Instrument.candidates(self, dampings: [F64]?) -> List<F64> fails Problem {
   }
 
   claim if succeeds and dampings is some(given) { identical(result[..], given) }
+  claim if succeeds and dampings is none { identical(result, ladder(@modes[0].singular_value)) }
 
   given = dampings else return ladder(@modes[0].singular_value)
   if given.is_empty() { fail :empty(:dampings) }

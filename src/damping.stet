@@ -21,7 +21,8 @@ const rungs_per_decade = 10
 // Returns dampings from 100 times the largest singular value, which drops every component, down to
 // its rounding error, and then no damping at all.
 pub fn ladder(largest_singular_value: F64) -> List<F64> {
-  claim result.size >= 1 and every damping in result { damping.is_finite() }
+  claim result.size >= 1 and every damping in result { damping.is_finite() and damping >= 0.0 }
+  claim result[result.size - 1] == 0.0
 
   var dampings = List<F64>()
   for rung in reverse -16 * rungs_per_decade..=2 * rungs_per_decade {
