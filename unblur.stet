@@ -64,6 +64,9 @@ pub fn Outcome.best_effort(self) -> read Recovery {
 // Describes how a signal is smeared into measurements. Making one is the slow step, so keep it if
 // you have several sets of measurements.
 pub type Instrument { matrix: Matrix, modes: List<Mode> }
+  claim @modes.size == min(@matrix.rows.size, @matrix.width)
+  claim svd.is_strongest_first(@modes)
+  claim every mode in @modes { mode.singular_value.is_finite() }
 
 fn Instrument.new(take matrix: Matrix) -> Instrument fails Problem {
   modes = svd.decompose(matrix)

@@ -7,11 +7,16 @@ import ./vector
 // The matrix turns `pattern` into `singular_value` times `response`. Both are unit vectors.
 pub data Mode { singular_value: F64, pattern: List<F64>, response: List<F64> }
 
+pub spec fn is_strongest_first(modes: [Mode]) -> Bool {
+  every i in 1..modes.size { modes[i - 1].singular_value >= modes[i].singular_value }
+}
+
 // Returns as many modes as the matrix has rows or columns, whichever is fewer, with the largest
 // singular value first. One that can't be told from rounding error is returned as exactly 0, and
 // one that's too large for a float as infinity.
 pub fn decompose(matrix: Matrix) -> List<Mode> {
   claim result.size == min(matrix.height(), matrix.width)
+  claim if every mode in result { mode.singular_value.is_finite() } { is_strongest_first(result) }
 
   // Scaling by a power of two is exact, and keeps the squares that follow in range.
   (_, exponent) = vector.peak(matrix.rows.map(row => vector.peak(row))).frexp()
@@ -25,7 +30,7 @@ pub fn decompose(matrix: Matrix) -> List<Mode> {
   diagonalize(edit form)
 
   rounding_error = F64.epsilon() * F64(long_side) * vector.peak(form.diagonal)
-  var modes = List.filled_by(form.diagonal.size, i => {
+  modes = List.filled_by(form.diagonal.size, i => {
     value = form.diagonal[i]
     left = form.left[i].map(x => if value < 0.0 { -x } else { x })
     Mode {
@@ -34,6 +39,13 @@ pub fn decompose(matrix: Matrix) -> List<Mode> {
       response: if is_wide { form.right[i] } else { left },
     }
   })
+
+  strongest_first(modes)
+}
+
+fn strongest_first(take modes: List<Mode>) -> List<Mode> {
+  claim result.size == (old modes).size
+  claim if every mode in result { mode.singular_value.is_finite() } { is_strongest_first(result) }
 
   modes.sort_by(mode => -mode.singular_value)
   modes

@@ -51,3 +51,17 @@ test "rounding error isn't mistaken for a singular value" (height: Side, width: 
   modes = decompose(Matrix.new(sample_rows(:rank_one, height, width, 0)))
   expect modes.count(mode => mode.singular_value > 0.0) == 1
 }
+
+test "a singular value is 0 up to the cutoff, and kept just above it" {
+  (height, width) = each((2, 2), (2, 7), (7, 2), (40, 3))
+  largest = each(1.0, -3.0, (1.0).ldexp(500), (1.0).ldexp(-500))
+  cutoff = (1.0).ldexp(-52) * largest.abs() * F64(max(height, width))
+  above = cutoff.nextafter(F64.infinity())
+  (faint, expected) = each((cutoff, 0.0), (-cutoff, 0.0), (above, above), (-above, above))
+
+  // A diagonal matrix is decomposed with no rounding.
+  var rows = List.filled(height, List.filled(width, 0.0))
+  (rows[0][0], rows[1][1]) = each((largest, faint), (faint, largest))
+  modes = decompose(Matrix.new(rows))
+  expect modes[0].singular_value == largest.abs() and modes[1].singular_value == expected
+}
