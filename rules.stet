@@ -70,4 +70,5 @@ spec fn Instrument.is_sound(self, found: Recovery) -> Bool {
     and found.signal.size == @matrix.width
     and found.bands.size == @matrix.width
     and found.blur.size == @matrix.width
+    and every point in found.blur { quality.is_possible(point, @matrix.width) }
 }

@@ -23,8 +23,16 @@ pub data Blur {
   own_share: F64,
   // How many points are mixed into it: the sum of the squared weights, over own_share squared. It's
   // 1 for a sharp point, w for an average of w points, and at most the size of the signal. It's
-  // none if nothing of the point comes through.
+  // none if nothing of the point comes through but rounding error.
   width: F64?,
+}
+
+// No point is sharper than sharp, and only one whose own share is at most 2^-52 has no width.
+pub spec fn is_possible(blur: Blur, size: Size) -> Bool {
+  0.0 <= blur.own_share <= 1.0 and match blur.width {
+    some(width) => blur.own_share > 2.220446049250313e-16 and 1.0 <= width <= F64(size)
+    none => blur.own_share <= 2.220446049250313e-16
+  }
 }
 
 const deviations_for_95_percent = 1.96
@@ -65,7 +73,7 @@ pub fn weights(modes: [Mode], damping: F64, point: Size, size: Size) -> List<F64
 
 // The patterns are orthonormal, so this doesn't have to work out every point's weights.
 pub fn blur(modes: [Mode], damping: F64, size: Size) -> List<Blur> {
-  claim result.size == size
+  claim result.size == size and every point in result { is_possible(point, size) }
 
   var own_shares = List.filled(size, 0.0), squared_weights = List.filled(size, 0.0)
   for mode in modes {
@@ -75,11 +83,18 @@ pub fn blur(modes: [Mode], damping: F64, size: Size) -> List<Blur> {
     vector.add_scaled(edit squared_weights, passed * passed, squares)
   }
 
-  List.filled_by(size, point => {
-    own_share = own_shares[point]
-    if own_share <= F64.epsilon() { return Blur { own_share, width: none } }
+  List.filled_by(size, point => sum_up(own_shares[point], squared_weights[point], size))
+}
 
-    // The ratio passes the signal's size when other points outweigh this one.
-    Blur { own_share, width: min(squared_weights[point] / (own_share * own_share), F64(size)) }
-  })
+fn sum_up(own_weight: F64, squared_weights: F64, size: Size) -> Blur {
+  require size >= 1, own_weight.is_finite() and own_weight >= 0.0, squared_weights.is_finite()
+
+  claim is_possible(result, size)
+
+  // Rounding can take a sharp point's share just above 1, and its width just below.
+  own_share = min(own_weight, 1.0)
+  if own_share <= F64.epsilon() { return Blur { own_share, width: none } }
+
+  // The ratio passes the signal's size when other points outweigh this one.
+  Blur { own_share, width: (squared_weights / (own_share * own_share)).clamp(1.0, F64(size)) }
 }

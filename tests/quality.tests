@@ -92,6 +92,29 @@ test "a point that's drowned by another is as wide as the signal" {
   expect undamped_blur([[1.0, 0.01, 0.0]])[1].width == 3.0
 }
 
+test "a faint point has a width, until its own share is rounding error" {
+  // The second point's own share is about the square of its weight.
+  faint = undamped_blur([[1.0, each(1e-3, 1e-4, 1e-6, 1.6e-8)]])[1]
+  expect faint.own_share > F64.epsilon() and faint.width == 2.0
+  expect undamped_blur([[1.0, 1.4e-8]])[1].width is none
+}
+
+test "damping a point that's measured alone doesn't widen it" {
+  recovery =
+    Instrument.from_kernel([1.0], 3, :zero).recover([1.0, 2.0, 3.0], 9.0, [each(1e2, 1e4, 1e7)])
+  expect recovery.best_effort().blur
+    .all(blur => blur.width is some(width) and width.is_near(1.0, 1e-12))
+}
+
+test "rounding doesn't make a point sharper than sharp" {
+  // Point 4 once had a width of 0.9999999999999989, and an own share above 1.
+  instrument = Instrument.from_kernel([0.2, 0.6, 0.2], 6, :zero)
+  for blur in instrument.recover(List.filled(6, 1.0), 0.1, [0.0]).best_effort().blur {
+    expect 1.0 - 1e-14 < blur.own_share <= 1.0
+    expect blur.width is some(width) and 1.0 <= width < 1.0 + 1e-14
+  }
+}
+
 test "stronger damping trades noise for blur" {
   instrument = Instrument.from_matrix(model.gaussian_blur(30, 2.0))
   measurements = instrument.measure(model.two_hills(30))
