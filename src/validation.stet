@@ -26,6 +26,13 @@ pub fn out_of_reach(modes: [Mode], amplitudes: [F64], measurements: [F64]) -> F6
   vector.length(rest)
 }
 
+// If every direction in the measurements is fitted, dampings below this one all have the same
+// score. Working it out for them would go wrong where some directions underflow and others don't.
+fn faintest_damping(modes: [Mode], count: Size) -> F64 {
+  if modes.size < count { return 0.0 }
+  1e-20 * (modes.map(mode => mode.singular_value).min() else 0.0)
+}
+
 // Returns none if the damping fits any measurements exactly, which leaves nothing to judge it by.
 pub fn validate(
   modes: [Mode],
@@ -37,7 +44,8 @@ pub fn validate(
   require amplitudes.size == modes.size, modes.size <= count
 
   // This is how much of each direction in the measurements is left in the residual.
-  var left = modes.map(mode => withheld(mode.singular_value, damping))
+  felt = if damping == 0.0 { 0.0 } else { max(damping, faintest_damping(modes, count)) }
+  var left = modes.map(mode => withheld(mode.singular_value, felt))
   left.grow_to(count, 1.0)
   most = vector.peak(left)
   if most == 0.0 { return none }

@@ -96,6 +96,16 @@ test "of several best scores, the first that was tried wins" {
   expect outcome.best_effort().damping == dampings[1]
 }
 
+test "a vanishing damping doesn't win by underflow" {
+  // With 5e-155, only the second component's part of the residual was left, so it scored 0.006.
+  instrument = Instrument.from_matrix([[1.0, 0.0], [0.0, 0.5]])
+  vanishing = each(1e-19, 1e-21, 1e-150, 5e-155, 1e-160, 5e-324)
+  found = instrument.recover([1.0, 0.001], none, [1e-10, vanishing]).best_effort()
+  [some(weak), some(weaker)] =
+    found.trials.map(trial => trial.validation) else panic("a damping has no score")
+  expect weaker.score.is_near(weak.score, 1e-14) and weaker.noise.is_near(weak.noise, 1e-14)
+}
+
 test "a damping that fits anything can't be cross-validated" {
   instrument = Instrument.from_matrix([[1.0, 0.5], [0.5, 1.0]])
   expect instrument.recover([1.0, 2.0], dampings: [0.0]) fails :noise_needed
