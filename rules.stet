@@ -24,12 +24,22 @@ spec fn is_first_closest(found: Recovery) -> Bool {
   }
 }
 
-// No score is better than the chosen one, and none before it is as good.
-spec fn has_best_score(found: Recovery) -> Bool {
+// No score is better than the chosen one, and none before it is as good. It's only a recovery if
+// that score beats the error of predicting zeros.
+spec fn follows_validation(outcome: Outcome, error_of_zeros: F64) -> Bool {
+  match outcome {
+    :recovered(found) => has_best_score(found, error_of_zeros, true)
+    :undecided(found) => has_best_score(found, error_of_zeros, false)
+    :unexplained(_) => false
+  }
+}
+
+spec fn has_best_score(found: Recovery, error_of_zeros: F64, beats_zeros: Bool) -> Bool {
   any at, chosen in found.trials {
     chosen.damping == found.damping
       and chosen.validation is some(best)
       and identical(found.noise, best.noise)
+      and (best.score < error_of_zeros) == beats_zeros
       and every i, trial in found.trials {
         if trial.validation is some(other) {
           if i < at { best.score < other.score } else { best.score <= other.score }
@@ -71,4 +81,10 @@ spec fn Instrument.is_sound(self, found: Recovery) -> Bool {
     and found.bands.size == @matrix.width
     and found.blur.size == @matrix.width
     and every point in found.blur { quality.is_possible(point, @matrix.width) }
+}
+
+spec fn Instrument.validation_for(self, measurements: [F64], damping: F64) -> Validation? {
+  amplitudes = inversion.amplitudes(@modes, measurements)
+  unreached = out_of_reach(@modes, amplitudes, measurements)
+  validate(@modes, amplitudes, unreached, measurements.size, damping)
 }

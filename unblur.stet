@@ -126,7 +126,7 @@ pub fn Instrument.recover(
 
   claim if succeeds and noise is some(level) { follows_noise_level(result, level) }
   claim if succeeds and noise is none {
-    has_best_score(result.best_effort()) and result is not :unexplained(_)
+    follows_validation(result, vector.root_mean_square(measurements))
   }
 
   claim if succeeds and dampings is some(given) {
@@ -155,6 +155,13 @@ pub fn Instrument.recover(
 
   claim if succeeds {
     identical(result.best_effort().signal, @signal_for(measurements, result.best_effort().damping))
+  }
+
+  // So are the scores.
+  claim if succeeds {
+    every trial in result.best_effort().trials {
+      identical(trial.validation, @validation_for(measurements, trial.damping))
+    }
   }
 
   // The bands, widths and amplitudes describe that same signal, and no other that was tried.
@@ -217,6 +224,12 @@ fn Instrument.try_dampings(self, measurements: [F64], dampings: [F64]) -> List<T
   claim if succeeds {
     every trial in result {
       trial.residual == @matrix.residual(@signal_for(measurements, trial.damping), measurements)
+    }
+  }
+
+  claim if succeeds {
+    every trial in result {
+      identical(trial.validation, @validation_for(measurements, trial.damping))
     }
   }
 

@@ -89,6 +89,11 @@ test "it's undecided when nothing sets signal apart from noise" {
   expect Instrument.from_matrix([[0.0]]).recover([3.0]) is :undecided(_)
 }
 
+test "a score that only equals that of zeros is undecided" {
+  expect Instrument.from_matrix([[1.0], [1.0]]).recover([0.0, 0.0]) is :undecided(found)
+    and found.signal == [0.0]
+}
+
 test "of several best scores, the first that was tried wins" {
   // A single measurement scores the same under any damping but 0, which has no score.
   dampings = each([0.0, 2.0, 3.0, 1.0], [0.0, 1.0, 2.0, 3.0], [0.0, 3.0, 2.0, 1.0])
