@@ -68,8 +68,17 @@ spec fn Instrument.accepts(self, measurements: [F64], noise: F64?, dampings: [F6
 }
 
 spec fn is_finite(found: Recovery) -> Bool {
-  (every value in found.signal { value.is_finite() })
-    and every band in found.bands { band.low.is_finite() and band.high.is_finite() }
+  found.damping.is_finite()
+    and found.residual.is_finite()
+    and found.noise.is_finite()
+    and choice.are_finite(found.trials)
+    and (every value in found.signal { value.is_finite() })
+    and (every band in found.bands { quality.is_finite(band) })
+    and every component in found.components {
+      component.singular_value.is_finite()
+        and component.amplitude.is_finite()
+        and 0.0 <= component.share <= 1.0
+    }
 }
 
 // What holds of a recovery however its damping was chosen.

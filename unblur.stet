@@ -100,6 +100,16 @@ pub fn Instrument.pattern(self, index: Int) -> List<F64>? { @modes.get(index)?.p
 
 // Returns what the instrument would measure for this signal if there were no noise.
 pub fn Instrument.measure(self, signal: [F64]) -> List<F64> fails Problem {
+  claim if signal.size == @matrix.width and every value in signal { value.is_finite() } {
+    succeeds or fails :overflow
+  } else {
+    fails
+  }
+
+  claim if succeeds {
+    result.size == @matrix.rows.size and every value in result { value.is_finite() }
+  }
+
   check_numbers(:signal, signal, @signal_size())
   measurements = @matrix.times(signal)
   check_no_overflow(measurements)
@@ -243,7 +253,7 @@ fn Instrument.try_dampings(self, measurements: [F64], dampings: [F64]) -> List<T
     if not residual.is_finite() { fail :overflow }
 
     judged = validate(@modes, amplitudes, unreached, measurements.size, damping)
-    if judged is some(found) and not found.score.is_finite() { fail :overflow }
+    if judged is some(found) { check_no_overflow([found.score, found.noise]) }
     trials.push(Trial { damping, residual, validation: judged })
   }
 
@@ -291,6 +301,7 @@ fn Instrument.recovery(
   Trial { damping, residual, .. } = trials[chosen]
   amplitudes = inversion.amplitudes(@modes, measurements)
   signal = @signal_for(measurements, damping)
+  check_no_overflow(amplitudes)
   check_no_overflow(signal)
   Recovery {
     signal,

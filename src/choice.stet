@@ -16,7 +16,7 @@ pub spec fn are_finite(trials: [Trial]) -> Bool {
   every trial in trials {
     trial.damping.is_finite()
       and trial.residual.is_finite()
-      and if trial.validation is some(found) { found.score.is_finite() }
+      and if trial.validation is some(found) { found.score.is_finite() and found.noise.is_finite() }
   }
 }
 

@@ -3,6 +3,8 @@
 // Returns how much of a component comes through, from 0 to 1. It's a half when the damping equals
 // the singular value.
 pub fn share(singular_value: F64, damping: F64) -> F64 {
+  claim if singular_value.is_finite() and damping.is_finite() { 0.0 <= result <= 1.0 }
+
   if singular_value == 0.0 { return 0.0 }
   ratio = damping / singular_value
   1.0 / (1.0 + ratio * ratio)

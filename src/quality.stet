@@ -27,6 +27,10 @@ pub data Blur {
   width: F64?,
 }
 
+pub spec fn is_finite(band: Band) -> Bool {
+  band.deviation.is_finite() and band.low.is_finite() and band.high.is_finite()
+}
+
 // No point is sharper than sharp, and only one whose own share is at most 2^-52 has no width.
 pub spec fn is_possible(blur: Blur, size: Size) -> Bool {
   0.0 <= blur.own_share <= 1.0 and match blur.width {
@@ -40,8 +44,7 @@ const deviations_for_95_percent = 1.96
 pub fn bands(modes: [Mode], damping: F64, noise: F64, signal: [F64]) -> List<Band> fails Problem {
   claim succeeds or fails :overflow
   claim if succeeds {
-    result.size == signal.size
-      and every band in result { band.low.is_finite() and band.high.is_finite() }
+    result.size == signal.size and every band in result { is_finite(band) }
   }
 
   // The noise in different modes is uncorrelated, so its variances add.

@@ -1,4 +1,4 @@
-import unblur { Instrument, Outcome, Problem }
+import unblur { Instrument, Outcome, Problem, Recovery }
 import ../src/helpers { Side, Texture, sample_rows }
 import ./model
 
@@ -49,12 +49,20 @@ test "numbers of any size give finite answers or an overflow" (
     return
   }
 
-  found = outcome.best_effort()
+  check_finite(outcome.best_effort())
+}
+
+fn check_finite(found: Recovery) {
   var numbers = found.signal + [found.damping, found.residual, found.noise]
   for band in found.bands { numbers.extend([band.deviation, band.low, band.high]) }
   for blur in found.blur { numbers.extend([blur.own_share, blur.width else 1.0]) }
   for component in found.components {
     numbers.extend([component.singular_value, component.amplitude, component.share])
+  }
+
+  for trial in found.trials {
+    numbers.extend([trial.damping, trial.residual])
+    if trial.validation is some(judged) { numbers.extend([judged.score, judged.noise]) }
   }
 
   expect numbers.all(x => x.is_finite())
@@ -64,7 +72,22 @@ test "any floats at all are refused or answered, with no panic" (
   entries: [F64; 6],
   measurements: [F64; 3],
   noise: F64?,
+  damping: F64,
 ) {
   rows = List.filled_by(3, i => copy entries[2 * i..2 * i + 2])
-  _ = Instrument.from_matrix(rows).recover(measurements, noise) catch _ { return }
+  instrument = Instrument.from_matrix(rows) catch _ { return }
+  expect instrument.pattern(each(0, 1)) is some(pattern) and pattern.all(x => x.is_finite())
+  weights = instrument.blur_weights(0, damping) catch :bad_damping(..) { [] }
+  expect weights.all(x => x.is_finite())
+
+  dampings: List<F64>? = each(none, some([damping]))
+  outcome = instrument.recover(measurements, noise, dampings) catch _ { return }
+  check_finite(outcome.best_effort())
+}
+
+test "one damping that overflows fails the call, though another would be chosen" {
+  instrument = Instrument.from_matrix([[1.0, 0.0], [0.0, 1e-10]])
+  noise = each(some(1e301), none)
+  expect instrument.recover([1.0, 1e300], noise, [1e3]).best_effort().damping == 1e3
+  expect instrument.recover([1.0, 1e300], noise, [1e3, 0.0]) fails :overflow
 }
