@@ -67,6 +67,30 @@ spec fn Instrument.accepts(self, measurements: [F64], noise: F64?, dampings: [F6
     }
 }
 
+// A refusal names something that's really wrong. Which results overflow is only tested.
+spec fn Instrument.is_true_reason(
+  self,
+  reason: Problem,
+  measurements: [F64],
+  noise: F64?,
+  dampings: [F64]?,
+) -> Bool {
+  match reason {
+    :wrong_size(:measurements, sizes) => sizes.expected == @matrix.rows.size
+      and sizes.given == measurements.size
+      and sizes.given != sizes.expected
+    :not_finite(:measurements, at) =>
+      0 <= at < measurements.size and not measurements[at].is_finite()
+    :bad_noise => noise is some(level) and not (level.is_finite() and level >= 0.0)
+    :empty(:dampings) => dampings is some(given) and given.size == 0
+    :bad_damping(value) => not (value.is_finite() and value >= 0.0)
+      and dampings is some(given)
+      and any damping in given { identical(damping, value) }
+    :noise_needed | :overflow => @accepts(measurements, noise, dampings)
+    else => false
+  }
+}
+
 spec fn is_finite(found: Recovery) -> Bool {
   found.damping.is_finite()
     and found.residual.is_finite()

@@ -9,7 +9,7 @@ import ./src/components
 import ./src/damping { ladder }
 import ./src/inversion
 import ./src/kernel as kernels
-import ./src/matrix { Matrix }
+import ./src/matrix { Matrix, is_finite_rectangle }
 import ./src/problem { check_damping, check_no_overflow, check_noise, check_numbers }
 import ./src/quality
 import ./src/svd { Mode }
@@ -77,6 +77,9 @@ fn Instrument.new(take matrix: Matrix) -> Instrument fails Problem {
 // Each row gives one measurement, as a weight for each point of the signal. There may be more
 // measurements than points, or fewer.
 pub fn Instrument.from_matrix(take rows: List<List<F64>>) -> Instrument fails Problem {
+  claim if is_finite_rectangle(old rows) { succeeds or fails :overflow } else { fails }
+  claim if succeeds { identical(result.matrix.rows, old rows) }
+
   Instrument.new(Matrix.new(rows))
 }
 
@@ -133,6 +136,8 @@ pub fn Instrument.recover(
   } else {
     fails
   }
+
+  claim if fails problem { @is_true_reason(problem, measurements, noise, dampings) }
 
   claim if succeeds and noise is some(level) { follows_noise_level(result, level) }
   claim if succeeds and noise is none {
@@ -199,6 +204,8 @@ pub fn Instrument.recover(
 // Returns the weight of each point of the true signal in one recovered point. Its `Blur` says how
 // many points are mixed in, and this shows which, such as an echo from far away.
 pub fn Instrument.blur_weights(self, point: Int, damping: F64) -> List<F64> fails Problem {
+  claim succeeds == (0 <= point < @matrix.width and damping.is_finite() and damping >= 0.0)
+
   if not (0 <= point < @signal_size()) { fail :no_such_point(point) }
   check_damping(damping)
   quality.weights(@modes, damping, point, @signal_size())

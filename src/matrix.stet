@@ -8,7 +8,16 @@ import ./vector
 pub type Matrix { pub readonly rows: List<List<F64>>, pub readonly width: Size }
   where rows.size >= 1 and width >= 1 and every row in rows { row.size == width }
 
+pub spec fn is_finite_rectangle(rows: [List<F64>]) -> Bool {
+  rows.size >= 1 and rows[0].size >= 1 and every row in rows {
+    row.size == rows[0].size and every entry in row { entry.is_finite() }
+  }
+}
+
 pub fn Matrix.new(take rows: List<List<F64>>) -> Matrix fails Problem {
+  claim succeeds == is_finite_rectangle(old rows)
+  claim if succeeds { identical(result.rows, old rows) }
+
   first = rows.first() else fail :empty(:matrix)
   width = first.size
   if rows.find_where(row => row.size != width) is some(at) { fail :ragged_row(at) }

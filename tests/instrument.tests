@@ -23,7 +23,17 @@ test "a signal has to fit the instrument" {
   expect instrument.measure([1e308, 1e308]) fails :overflow
 }
 
-test "a problem reads as a sentence" {
-  problem = Problem.wrong_size(:signal, Sizes { expected: 2, given: 5 })
-  expect "{problem}" == "the signal should have 2 numbers, not 5"
+fn sentence(problem: Problem) -> Text { "{problem}" }
+
+test sentence {
+  :wrong_size(:signal, Sizes { expected: 2, given: 5 }) => "the signal should have 2 numbers, not 5"
+  :empty(:kernel)               => "there are no numbers in the kernel"
+  :not_finite(:matrix, 3)       => "row 3 of the matrix has a NaN or an infinity"
+  :not_finite(:measurements, 3) => "number 3 of the measurements is a NaN or an infinity"
+  :ragged_row(2)                => "row 2 of the matrix isn't as long as the first"
+  :bad_noise                    => "the noise level has to be a finite number that isn't negative"
+  :bad_damping(-0.5)            => "a damping has to be a finite number that isn't negative, not -0.5"
+  :noise_needed                 => "these dampings fit any measurements exactly, so they need a noise level"
+  :no_such_point(7)             => "the signal has no point 7"
+  :overflow                     => "a result is too large for a float, so try other units"
 }
