@@ -6,6 +6,7 @@
 - **What comes back when no candidate explains the data?** The closest fit that was tried, inside an outcome of its own, so that a caller can't take it for a success.
 - **Which cross-validation?** The generalized kind, with each score raised by about two of its standard errors. On 40 heavily blurred points, the plain score picked a signal that was all noise in about one run in five, and this one in about one in twenty. It costs some sharpness when a mild blur hides a spiky signal with almost no noise.
 - **What is "how widely a point is blurred"?** It's a count of the points that are mixed into it, and not a distance, since a matrix's columns needn't lie along a line. `blur_weights` shows which points they are.
+- **How large may a signal be?** The spec gives no limit, so `from_kernel` only refuses a size that no machine could hold, above 2^24 points. A smaller one can still run out of memory.
 
 ## Rules that must always hold
 1. With a known noise level, the signal that I get explains my measurements to within that level, and no stronger damping that was tried does.

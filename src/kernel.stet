@@ -31,9 +31,13 @@ fn point_at(position: Int, size: Size, edges: Edges) -> Int? {
   }
 }
 
+// A matrix for this many points would take two petabytes.
+const max_points = 1 << 24
+
 pub fn to_matrix(kernel: [F64], signal_size: Int, edges: Edges) -> Matrix fails Problem {
   if kernel.is_empty() { fail :empty(:kernel) }
   if signal_size < 1 { fail :empty(:signal) }
+  if signal_size > max_points { fail :too_many_points(signal_size) }
   check_numbers(:kernel, kernel, kernel.size)
 
   height = if edges == :full { signal_size + kernel.size - 1 } else { signal_size }

@@ -15,6 +15,7 @@ pub type Problem =
   | noise_needed
   | no_such_point(Int)
   | overflow
+  | too_many_points(Int)
 
 pub data Sizes { expected: Int, given: Int }
 
@@ -32,6 +33,7 @@ Problem is Shown {
       :noise_needed => "these dampings fit any measurements exactly, so they need a noise level"
       :no_such_point(point) => "the signal has no point {point}"
       :overflow => "a result is too large for a float, so try other units"
+      :too_many_points(size) => "no memory could hold the matrix for a signal of {size} points"
     }
   }
 }

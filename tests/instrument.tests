@@ -36,4 +36,5 @@ test sentence {
   :noise_needed                 => "these dampings fit any measurements exactly, so they need a noise level"
   :no_such_point(7)             => "the signal has no point 7"
   :overflow                     => "a result is too large for a float, so try other units"
+  :too_many_points(20_000_000)  => "no memory could hold the matrix for a signal of 20000000 points"
 }

@@ -81,3 +81,9 @@ test "a bad kernel or size is refused" {
   expect Instrument.from_kernel([1.0, F64.nan()], 3, :zero) fails :not_finite(:kernel, 1)
   expect Instrument.from_kernel([1e308, 1e308], 1, :wrap) fails :overflow
 }
+
+test "a size that no memory could hold is refused" {
+  size = each((1 << 24) + 1, 1 << 57, Int.max_value())
+  expect Instrument.from_kernel([1.0, 2.0], size, each(Edges.all)) fails :too_many_points(given)
+    and given == size
+}
