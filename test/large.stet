@@ -18,5 +18,13 @@ fn main() {
     for i, value in found.signal {
       if not value.is_near(truth[i], 0.15) { panic("point {i} is {value}, not {truth[i]}") }
     }
+
+    for point in [0, points / 2, points - 1] {
+      weights = instrument.blur_weights(point, found.damping)
+      expected = weights.sum(weight => weight * weight) / (weights[point] * weights[point])
+      if not (found.blur[point].width is some(width) and width.is_near(expected, 1e-9)) {
+        panic("the width of point {point} isn't that of its weights, {expected}")
+      }
+    }
   }
 }

@@ -1,0 +1,76 @@
+// The model in model.tests loses its digits under weak damping, where most real answers lie. But a
+// kernel that wraps around only scales each frequency, so its answers have a closed form. This one
+// passes the highest frequency a hundred million times more weakly than the lowest.
+
+import math { pi }
+import unblur { Instrument }
+import ./model
+
+const size = 33
+
+fn binomial_blur() -> Instrument {
+  kernel = [1.0, 6.0, 15.0, 20.0, 15.0, 6.0, 1.0].map(x => x / 64.0)
+  Instrument.from_kernel(kernel, size, :wrap)
+}
+
+// How strongly that blur passes each frequency.
+fn spectrum() -> List<F64> {
+  List.filled_by(size, k => (pi * F64(k) / F64(size)).cos().powi(6))
+}
+
+// Multiplies each frequency of xs by its gain.
+fn filtered(xs: [F64], gains: [F64]) -> List<F64> {
+  smear = List.filled_by(size, lag => {
+    mean(List.filled_by(size, k => gains[k] * (2.0 * pi * F64(k * lag % size) / F64(size)).cos()))
+  })
+
+  List.filled_by(size, i => List.filled_by(size, j => smear[(i - j).abs()] * xs[j]).sum())
+}
+
+fn mean(xs: [F64]) -> F64 { xs.sum() / F64(xs.size) }
+
+fn mean_square(xs: [F64]) -> F64 { mean(xs.map(x => x * x)) }
+
+// Rounding in the weakest singular value is about a hundred millionth of it.
+fn agrees(found: F64, expected: F64) -> Bool { found.is_near(expected, 1e-6 * expected) }
+
+test "the signal, bands, blur and shares match the closed form at any damping" {
+  damping = each(1e2, 1.0, 1e-2, 1e-4, 1e-6, 1e-7, 1e-8, 1e-9, 1e-12, 1e-16, 0.0)
+  instrument = binomial_blur()
+  measurements = model.noise(size, 1)
+  :recovered(found) = instrument.recover(measurements, 5.0, [damping]) else panic("wrong outcome")
+
+  gains = spectrum().map(s => s / (s * s + damping * damping))
+  signal = filtered(measurements, gains)
+  expect model.distance(found.signal, signal) < 1e-6 * mean_square(signal).sqrt()
+  expect found.bands.all(band => agrees(band.deviation, 5.0 * mean_square(gains).sqrt()))
+
+  shares = spectrum().map(s => s * s / (s * s + damping * damping))
+  for i, share in shares.sorted().reversed() { expect agrees(found.components[i].share, share) }
+
+  own = mean(shares)
+  for point, blur in found.blur {
+    expect agrees(blur.own_share, own)
+    expect blur.width is some(width) and agrees(width, mean_square(shares) / (own * own))
+    spike = List.filled_by(size, i => if i == point { 1.0 } else { 0.0 })
+    expect model.distance(instrument.blur_weights(point, damping), filtered(spike, shares))
+      < 1e-6 * own
+  }
+}
+
+test "every default damping's residual and score match the closed form" {
+  measurements = model.noise(size, each(1, 2))
+  for trial in binomial_blur().recover(measurements).best_effort().trials[..181] {
+    squared = trial.damping * trial.damping
+    left = spectrum().map(s => squared / (s * s + squared))
+    residual = mean_square(filtered(measurements, left)).sqrt()
+
+    // The signal reaches 1e8, so its rounding leaves a residual of its own.
+    expect trial.residual.is_near(residual, 1e-6)
+
+    caution = ((2.0 * mean(left.map(x => x.powi(4))) / F64(size)).sqrt() / mean_square(left)).exp()
+    judged = trial.validation else panic("a damped trial has no score")
+    expect agrees(judged.score, residual / mean(left) * caution)
+    expect agrees(judged.noise, residual / mean_square(left).sqrt())
+  }
+}
