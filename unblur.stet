@@ -88,6 +88,12 @@ pub fn Instrument.from_matrix(take rows: List<List<F64>>) -> Instrument fails Pr
 // before it if the size is even.
 pub fn Instrument.from_kernel(kernel: [F64], signal_size: Int, edges: Edges) -> Instrument
     fails Problem {
+  claim if kernel.size >= 1 and kernel.all(x => x.is_finite()) and 1 <= signal_size <= 1 << 24 {
+    succeeds or fails :overflow
+  } else {
+    fails
+  }
+
   Instrument.new(kernels.to_matrix(kernel, signal_size, edges))
 }
 
@@ -205,6 +211,9 @@ pub fn Instrument.recover(
 // many points are mixed in, and this shows which, such as an echo from far away.
 pub fn Instrument.blur_weights(self, point: Int, damping: F64) -> List<F64> fails Problem {
   claim succeeds == (0 <= point < @matrix.width and damping.is_finite() and damping >= 0.0)
+  claim if succeeds {
+    identical(result, quality.weights(@modes, damping, point, @signal_size()))
+  }
 
   if not (0 <= point < @signal_size()) { fail :no_such_point(point) }
   check_damping(damping)

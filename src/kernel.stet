@@ -35,6 +35,12 @@ fn point_at(position: Int, size: Size, edges: Edges) -> Int? {
 const max_points = 1 << 24
 
 pub fn to_matrix(kernel: [F64], signal_size: Int, edges: Edges) -> Matrix fails Problem {
+  claim if kernel.size >= 1 and kernel.all(x => x.is_finite()) and 1 <= signal_size <= max_points {
+    succeeds or fails :overflow
+  } else {
+    fails
+  }
+
   if kernel.is_empty() { fail :empty(:kernel) }
   if signal_size < 1 { fail :empty(:signal) }
   if signal_size > max_points { fail :too_many_points(signal_size) }
@@ -44,6 +50,11 @@ pub fn to_matrix(kernel: [F64], signal_size: Int, edges: Edges) -> Matrix fails 
   center = if edges == :full { 0 } else { (kernel.size - 1) / 2 }
   var rows = List<List<F64>>()
   for measurement in 0..height {
+    invariant rows.size == measurement
+    invariant every row in rows {
+      row.size == signal_size and every x in row { x.is_finite() }
+    }
+
     var row = List.filled(signal_size, 0.0)
     for tap, weight in kernel {
       if point_at(measurement + center - tap, signal_size, edges) is some(point) {

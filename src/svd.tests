@@ -65,3 +65,8 @@ test "a singular value is 0 up to the cutoff, and kept just above it" {
   modes = decompose(Matrix.new(rows))
   expect modes[0].singular_value == largest.abs() and modes[1].singular_value == expected
 }
+
+test "a rotation made from subnormal numbers doesn't stretch" {
+  turn = Rotation.zeroing(each(5e-324, 1e-320, 0.0), each(5e-324, 3e-322, 0.0))
+  expect turn.cos.hypot(turn.sin).is_near(1.0, 1e-15)
+}

@@ -67,6 +67,11 @@ test "a kernel of any length convolves the extended signal" (
   expect model.distance(smear(kernel, signal, edges), expected) < 1e-13
 }
 
+test "a kernel's weights are used as they are, however small or large" {
+  kernel = [1e-300, -1e300, 1e-12]
+  expect smear(kernel, [1.0], :full) == kernel
+}
+
 test "a lopsided smear is undone" {
   truth = model.two_hills(30)
   instrument = Instrument.from_kernel([0.1, 0.6, 0.2, 0.1], 30, each(Edges.all))

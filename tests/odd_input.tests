@@ -30,6 +30,14 @@ test "a change of units changes nothing else" (
   expect after.blur == before.blur
 }
 
+test "an instrument at either end of the floats' range is undone" {
+  // The score is 16.5 units, so the next power of two would overflow.
+  unit = (1.0).ldexp(each(-1060, -1020, 1019))
+  :recovered(found) = Instrument.from_matrix([[unit]]).recover([4.0 * unit], 2.0 * unit, [unit])
+    else panic("wrong outcome")
+  expect found.signal == [2.0] and found.bands[0].deviation == 1.0
+}
+
 test "numbers of any size give finite answers or an overflow" (
   texture: Texture,
   height: Side,

@@ -88,6 +88,12 @@ test "a width counts the points that can't be told apart" {
   expect blur[4].width is none
 }
 
+test "an average of many points is as wide as their count" {
+  row = List.filled(300, 1.0) + [0.0]
+  expect undamped_blur([row])[..300]
+    .all(blur => blur.width is some(width) and width.is_near(300.0, 1e-9))
+}
+
 test "a point that's drowned by another is as wide as the signal" {
   expect undamped_blur([[1.0, 0.01, 0.0]])[1].width == 3.0
 }

@@ -31,6 +31,12 @@ fn mean(xs: [F64]) -> F64 { xs.sum() / F64(xs.size) }
 
 fn mean_square(xs: [F64]) -> F64 { mean(xs.map(x => x * x)) }
 
+// `left` is how much of each direction in the measurements stays in the residual.
+fn score(residual: F64, left: [F64]) -> F64 {
+  caution = (2.0 * mean(left.map(x => x.powi(4))) / F64(left.size)).sqrt() / mean_square(left)
+  residual / mean(left) * caution.exp()
+}
+
 // Rounding in the weakest singular value is about a hundred millionth of it.
 fn agrees(found: F64, expected: F64) -> Bool { found.is_near(expected, 1e-6 * expected) }
 
@@ -68,9 +74,23 @@ test "every default damping's residual and score match the closed form" {
     // The signal reaches 1e8, so its rounding leaves a residual of its own.
     expect trial.residual.is_near(residual, 1e-6)
 
-    caution = ((2.0 * mean(left.map(x => x.powi(4))) / F64(size)).sqrt() / mean_square(left)).exp()
     judged = trial.validation else panic("a damped trial has no score")
-    expect agrees(judged.score, residual / mean(left) * caution)
+    expect agrees(judged.score, score(residual, left))
     expect agrees(judged.noise, residual / mean_square(left).sqrt())
   }
+}
+
+test "scores keep their digits when the misfit is tiny" {
+  // Each point has a measurement of its own, and any spare one is out of reach.
+  spare: List<F64> = each([], [0.0], [1e-13], [1e-9])
+  damping = each(1e-3, 1e-6, 1e-12, 1e-25)
+  rows: List<List<F64>> = [[1.0, 0.0], [0.0, 0.5]]
+  measurements = [1.0, 0.001] + spare
+  instrument = Instrument.from_matrix(rows + spare.map(_ => List.filled(2, 0.0)))
+  found = instrument.recover(measurements, none, [damping]).best_effort()
+
+  left = [1.0, 0.5].map(s => damping * damping / (s * s + damping * damping)) + spare.map(_ => 1.0)
+  residual = mean_square(List.filled_by(left.size, i => left[i] * measurements[i])).sqrt()
+  expect agrees(found.noise, residual / mean_square(left).sqrt())
+  expect found.trials[0].validation is some(judged) and agrees(judged.score, score(residual, left))
 }
