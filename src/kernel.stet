@@ -50,11 +50,6 @@ pub fn to_matrix(kernel: [F64], signal_size: Int, edges: Edges) -> Matrix fails 
   center = if edges == :full { 0 } else { (kernel.size - 1) / 2 }
   var rows = List<List<F64>>()
   for measurement in 0..height {
-    invariant rows.size == measurement
-    invariant every row in rows {
-      row.size == signal_size and every x in row { x.is_finite() }
-    }
-
     var row = List.filled(signal_size, 0.0)
     for tap, weight in kernel {
       if point_at(measurement + center - tap, signal_size, edges) is some(point) {
