@@ -52,13 +52,21 @@ Bad input fails with a `Problem` that says what's wrong. Each outcome holds a `R
 - **Making an instrument is the slow step,** so reuse it. It took 2 s for 1,000 points, 14 s for 2,000 and 3 minutes (and 600 MB) for 4,000. A recovery of 1,000 points then took 0.3 s. A kernel costs as much as a matrix, so this suits spectra and profiles, and not whole photographs.
 
 ## What's proved
-These hold for every call of `recover` that doesn't panic (rules.stet has the terms).
-- With a noise level, the outcome is `:recovered` exactly when some damping that was tried has a residual within it, and then no stronger one has. Otherwise it's `:unexplained`, and holds the closest fit.
-- Each residual is worked out from that damping's own signal, and the one that's reported is from the signal that you get. If you give the dampings, exactly those are tried.
-- With no noise level, no damping that was tried has a better score than the one that was chosen.
-- Every component of the decomposition is listed once, and its fate matches its share at the chosen damping. One that the instrument can't see is dropped.
-- There's a value, a band and a blur for each point. Bad measurements, noise levels and dampings are refused. Good ones can only fail with `:overflow`, or with `:noise_needed` if there's no noise level.
+These hold for every call that doesn't panic (rules.stet has the terms). They're about which numbers are compared and returned. The arithmetic that gives those numbers is only tested.
+- **With a noise level,** the outcome is `:recovered` exactly when some damping that was tried has a residual within it, and then no stronger one has. Otherwise it's `:unexplained`, and holds the closest fit, or the first of several.
+- **With no noise level,** the damping is the first of those with the best score. The outcome is `:undecided` exactly when that score isn't below the measurements' root mean square.
+- **What's tried:** if you give the dampings, exactly those, and otherwise the whole default list, which ends in 0. Each residual and score is worked out for its own damping, and the residual that's reported is from the signal that you get.
+- **Bands and blur** are worked out for the damping that was chosen, one of each for each point. The bands assume the level that you gave, or the residual if the outcome is unexplained, or the chosen damping's estimate if you gave none. A width is from 1 to the size of the signal, and is missing exactly when the point's own share is at most 2.2e-16.
+- **Every component** of the decomposition is listed once, in order of falling singular value. Its share is from 0 to 1, and its fate matches its share at the chosen damping. One whose singular value is 0 is dropped.
+- **Bad input is refused** by `from_matrix`, `from_kernel`, `measure`, `recover` and `blur_weights`, and the reason that `recover` gives for bad input is a true one. Good input can only fail with `:overflow`, or with `:noise_needed` if there's no noise level. When those two happen is only tested.
 
-## What's checked or tested
-- It's checked on every call that the signal and its bands are finite. It's also checked that the decomposition converges, and that indexes are in range: a failure there would be a bug, and panics.
-- The arithmetic is only tested: the decomposition, kernels, signals, residuals, scores, noise estimates, bands and widths, and so are the order of the components, the choice of `:undecided`, and when those two failures happen. The decomposition has to give back generated matrices, the rest is compared with plain versions that use no singular values, and simulated noise has to stay inside the bands 95% of the time.
+## What's checked on every call
+- No number in a `Recovery`, or from `measure`, is a NaN or an infinity. It's proved that none gets past the checks. They fail with `:overflow`, except for the one on the blur, which only a bug could fail, and which panics.
+- The decomposition converges, and indexes are in range. A failure there would be a bug, and panics.
+
+## What's only tested
+- **The decomposition** has to give back generated matrices, and the cutoff for a singular value of 0 is tested to the last bit.
+- **Signals, residuals, shares, scores, noise estimates, bands and blur** are compared with a closed form, for a kernel that wraps around, at dampings from the strongest to the weakest. All but the shares are also compared with plain versions that use no singular values, on generated matrices at moderate dampings. Simulated noise has to stay inside the bands 95% of the time.
+- **Kernels** are compared with a plain convolution, for each kind of edge.
+- **The default dampings'** number and spacing, and which dampings have a score.
+- **The other calls:** the reasons that they give for a refusal, and that `pattern` and `blur_weights` return finite numbers.

@@ -178,14 +178,15 @@ pub fn Instrument.recover(
     identical(result.best_effort().signal, @signal_for(measurements, result.best_effort().damping))
   }
 
-  // So are the scores.
+  // Each score is that of its own damping.
   claim if succeeds {
     every trial in result.best_effort().trials {
       identical(trial.validation, @validation_for(measurements, trial.damping))
     }
   }
 
-  // The bands, widths and amplitudes describe that same signal, and no other that was tried.
+  // The bands, widths and amplitudes describe the signal that's returned, and no other that was
+  // tried.
   claim if succeeds {
     found = result.best_effort()
     identical(found.blur, quality.blur(@modes, found.damping, @signal_size()))
