@@ -99,3 +99,14 @@ test "one damping that overflows fails the call, though another would be chosen"
   expect instrument.recover([1.0, 1e300], noise, [1e3]).best_effort().damping == 1e3
   expect instrument.recover([1.0, 1e300], noise, [1e3, 0.0]) fails :overflow
 }
+
+test "a Hadamard mask, which passes every component alike, is undone" {
+  gain = 0.6740586394660348
+  instrument = Instrument.from_matrix(List.filled_by(32, i => List.filled_by(32, j => {
+    if u64(i & j).count_ones() % 2 == 0 { gain } else { -gain }
+  })))
+
+  truth = model.two_hills(32)
+  :recovered(found) = instrument.recover(instrument.measure(truth), 1e-12) else panic("unexplained")
+  expect model.distance(found.signal, truth) < 1e-12
+}
