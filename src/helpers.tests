@@ -6,7 +6,7 @@ import random
 pub type Side = Int where 1 <= it <= 12
 
 // These are the kinds of matrix that tend to break a decomposition.
-pub type Texture = dense | sparse | whole | rank_one | graded | smooth | diagonal | zero
+pub type Texture = dense | sparse | whole | rank_one | graded | smooth | diagonal | tied | zero
 
 pub fn sample_rows(texture: Texture, height: Size, width: Size, seed: Int) -> List<List<F64>> {
   var rng = random.new(seed)
@@ -18,6 +18,11 @@ pub fn sample_rows(texture: Texture, height: Size, width: Size, seed: Int) -> Li
     :graded => rng.normal() * (1e-3).powi(row + column)
     :smooth => (-F64((row - column) * (row - column)) / 18.0).exp()
     :diagonal => if row == column { F64(rng.below(4) - 1) } else { 0.0 }
+    :tied => match column - row {
+      0 => 1.4 + 0.1 * F64(seed).sin() + 3e-16 * rng.normal()
+      1 => 1e-15 * rng.normal()
+      else => 0.0
+    }
     :zero => 0.0
   }))
 }

@@ -41,6 +41,15 @@ test "a zero anywhere on the diagonal doesn't stall the sweeps" {
   })))
 }
 
+// Rounding has to fall just so for the sweeps to go round in a circle, so this takes many draws.
+test "singular values that differ only by rounding don't stall the sweeps" {
+  set_time_limit(120s)
+  for seed in 0..200_000 {
+    modes = decompose(Matrix.new(sample_rows(:tied, 6, 6, seed)))
+    expect modes[5].singular_value.is_near(modes[0].singular_value, 1e-13)
+  }
+}
+
 test "the singular values of a known matrix" {
   modes = decompose(Matrix.new([[3.0, 2.0, 2.0], [2.0, 3.0, -2.0]]))
   expect modes[0].singular_value.is_near(5.0, 1e-14)
