@@ -59,7 +59,7 @@ fn diagonalize(edit form: Bidiagonal) {
   tolerance = F64.epsilon() * max(vector.peak(form.diagonal), vector.peak(form.above))
   for last in reverse 1..form.diagonal.size {
     var sweeps = 0
-    while form.above[last - 1].abs() > tolerance {
+    while is_coupled(form, last - 1, tolerance) {
       decreases max_sweeps - sweeps
 
       if sweeps == max_sweeps { panic("the singular values didn't converge") }
@@ -67,7 +67,8 @@ fn diagonalize(edit form: Bidiagonal) {
 
       // Nothing outside first..=last is coupled to it.
       var first = last - 1
-      while first > 0 and form.above[first - 1].abs() > tolerance { first -= 1 }
+      while first > 0 and is_coupled(form, first - 1, tolerance) { first -= 1 }
+      if first > 0 { form.above[first - 1] = 0.0 }
 
       // A sweep can't get past a zero on the diagonal, so the block is split at the last one.
       match form.diagonal[first..last].find_last_where(x => x.abs() <= tolerance) {
@@ -76,6 +77,14 @@ fn diagonalize(edit form: Bidiagonal) {
       }
     }
   }
+}
+
+// Says whether a row is joined to the next by more than rounding error. A sweep works from the
+// squares of the diagonal, so it can't be counted on to shrink an entry that's lost in their last
+// few bits.
+fn is_coupled(form: Bidiagonal, row: Size, tolerance: F64) -> Bool {
+  neighbors = form.diagonal[row].abs() + form.diagonal[row + 1].abs()
+  form.above[row].abs() > max(tolerance, 4.0 * F64.epsilon() * neighbors)
 }
 
 // Zeroes a row whose diagonal entry is negligible, by rotating its other entry into the rows below.
