@@ -1,6 +1,8 @@
 // A caller masks a bad measurement by giving it a weight of 0, which blanks both it and its row.
 
+import random
 import unblur { Instrument }
+import ../src/helpers { Side, Texture, sample_rows }
 import ./model
 
 test "a dead pixel that's masked doesn't pass for a measurement with no noise" {
@@ -13,4 +15,56 @@ test "a dead pixel that's masked doesn't pass for a measurement with no noise" {
   :recovered(found) = Instrument.from_matrix(rows).recover(measurements) else panic("undecided")
   expect model.distance(found.signal, truth) < 0.1
   expect found.noise.is_near(0.01, 0.0025)
+}
+
+// Masked measurements say nothing, so the answer has to be the one without them.
+fn check_blanks_change_nothing(rows: List<List<F64>>, dampings: [F64], blanks: Side, seed: Int) {
+  exact = model.times(rows, model.noise(rows[0].size, seed + 1))
+  measurements = model.with_noise(exact, 0.3, seed + 2)
+  plain = Instrument.from_matrix(rows).recover(measurements, none, dampings)
+
+  var rng = random.new(seed), masked_rows = copy rows, masked_measurements = copy measurements
+  for _ in 0..blanks {
+    at = rng.below(masked_rows.size + 1)
+    masked_rows.insert(at, rows[0].map(x => 0.0 * x))
+    masked_measurements.insert(at, 0.0 * rng.normal())
+  }
+
+  masked = Instrument.from_matrix(masked_rows).recover(masked_measurements, none, dampings)
+  expect (masked is :recovered(_)) == (plain is :recovered(_))
+  for i, trial in masked.best_effort().trials {
+    match plain.best_effort().trials[i].validation {
+      none => expect trial.validation is none
+      some(expected) => expect trial.validation is some(found)
+        and found.score.is_near(expected.score, 1e-8)
+        and found.noise.is_near(expected.noise, 1e-8)
+    }
+  }
+}
+
+test "masked measurements change no score, and no verdict" (
+  texture: Texture,
+  height: Side,
+  width: Side,
+  blanks: Side,
+  seed: u16,
+) {
+  rows = sample_rows(texture, height, width, seed)
+  check_blanks_change_nothing(rows, [4.0, 0.5, 0.01], blanks, seed)
+}
+
+// These dampings weigh the faintest components most, so those have to be well clear of rounding.
+test "masked measurements change nothing under weak damping either" (
+  height: Side,
+  width: Side,
+  blanks: Side,
+  seed: u16,
+) {
+  rows = sample_rows(:dense, height, width, seed)
+  check_blanks_change_nothing(rows, [1e-6, 1e-16, 1e-200, 0.0], blanks, seed)
+}
+
+test "with every measurement masked, it's undecided" {
+  expect Instrument.from_matrix([[0.0], [0.0]]).recover([0.0, 0.0]) is :undecided(found)
+    and found.signal == [0.0]
 }
