@@ -23,6 +23,7 @@
 - A residual that equals the noise level is within it. Rounding counts toward a residual, so a level of 0 is accepted, but is usually unexplained.
 - If scores or closest fits tie, the damping that was tried first wins. The default ones are tried strongest first.
 - Default dampings that no float can hold are left out, so a matrix near the ends of the floats' range gets fewer than 182, and one of all zeros gets only 0.
+- Cross-validation leaves out a measurement only if it and its whole row are exactly 0. If they all are, the outcome is undecided. A residual, and a noise level that's given, still count them.
 - Only a damping of 0 can lack a score, which it does if it would fit any measurements exactly.
 - The bands of an unexplained outcome assume its residual as the noise level, since the data contradict the level that was given.
 - A kernel isn't normalized, and one of even size is centered just before its middle.

@@ -117,7 +117,5 @@ spec fn Instrument.is_sound(self, found: Recovery) -> Bool {
 }
 
 spec fn Instrument.validation_for(self, measurements: [F64], damping: F64) -> Validation? {
-  amplitudes = inversion.amplitudes(@modes, measurements)
-  unreached = out_of_reach(@modes, amplitudes, measurements)
-  validate(@modes, amplitudes, unreached, measurements.size, damping)
+  Evidence.new(@matrix, @modes, measurements).validate(damping)
 }

@@ -13,7 +13,7 @@ import ./src/matrix { Matrix, is_finite_rectangle }
 import ./src/problem { check_damping, check_no_overflow, check_noise, check_numbers }
 import ./src/quality
 import ./src/svd { Mode }
-import ./src/validation { out_of_reach, validate }
+import ./src/validation { Evidence, unmasked }
 import ./src/vector
 
 pub type Problem = problem.Problem
@@ -147,7 +147,7 @@ pub fn Instrument.recover(
 
   claim if succeeds and noise is some(level) { follows_noise_level(result, level) }
   claim if succeeds and noise is none {
-    follows_validation(result, vector.root_mean_square(measurements))
+    follows_validation(result, vector.root_mean_square(unmasked(@matrix, measurements)))
   }
 
   claim if succeeds and dampings is some(given) {
@@ -260,8 +260,7 @@ fn Instrument.try_dampings(self, measurements: [F64], dampings: [F64]) -> List<T
     }
   }
 
-  amplitudes = inversion.amplitudes(@modes, measurements)
-  unreached = out_of_reach(@modes, amplitudes, measurements)
+  evidence = Evidence.new(@matrix, @modes, measurements)
   var trials = List<Trial>()
   for damping in dampings {
     // The modes would give the residual more cheaply, but only as it would be without rounding.
@@ -269,7 +268,7 @@ fn Instrument.try_dampings(self, measurements: [F64], dampings: [F64]) -> List<T
     residual = @matrix.residual(@signal_for(measurements, damping), measurements)
     if not residual.is_finite() { fail :overflow }
 
-    judged = validate(@modes, amplitudes, unreached, measurements.size, damping)
+    judged = evidence.validate(damping)
     if judged is some(found) { check_no_overflow([found.score, found.noise]) }
     trials.push(Trial { damping, residual, validation: judged })
   }
@@ -299,7 +298,7 @@ fn Instrument.choose_by_validation(self, measurements: [F64], trials: List<Trial
 
   (at, best) = choice.best_validated(trials) else fail :noise_needed
   recovery = @recovery(measurements, trials, at, best.noise)
-  if best.score < vector.root_mean_square(measurements) {
+  if best.score < vector.root_mean_square(unmasked(@matrix, measurements)) {
     :recovered(recovery)
   } else {
     :undecided(recovery)

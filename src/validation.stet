@@ -3,6 +3,8 @@
 
 import math
 import ./damping { withheld }
+import ./inversion
+import ./matrix { Matrix }
 import ./svd { Mode }
 import ./vector
 
@@ -14,49 +16,69 @@ pub data Validation {
   noise: F64,
 }
 
-// Returns the length of the part of the measurements that lies outside every mode's response.
-pub fn out_of_reach(modes: [Mode], amplitudes: [F64], measurements: [F64]) -> F64 {
-  require amplitudes.size == modes.size
+// What a set of measurements has to say about any damping.
+pub type Evidence {
+  // These two have an item for each mode that the instrument passes, strongest first.
+  singular_values: List<F64>,
+  amplitudes: List<F64>,
+  // The length of the part of the measurements that lies outside those modes' responses.
+  out_of_reach: F64,
+  // How many of the measurements aren't masked.
+  count: Size,
+} where amplitudes.size == singular_values.size and singular_values.size <= count
 
-  // What subtraction would leave here is rounding error, which would swamp a weak damping's misfit.
-  if modes.size == measurements.size { return 0.0 }
+pub fn Evidence.new(matrix: Matrix, modes: [Mode], measurements: [F64]) -> Evidence {
+  count = unmasked(matrix, measurements).size
 
+  // A masked measurement adds no mode, so any past the count could only be rounding error.
+  passed = modes[..min(modes.count(mode => mode.singular_value > 0.0), count)]
+  amplitudes = inversion.amplitudes(passed, measurements)
   var rest = copy measurements
-  for i, mode in modes { vector.add_scaled(edit rest, -amplitudes[i], mode.response) }
-  vector.length(rest)
+  for i, mode in passed { vector.add_scaled(edit rest, -amplitudes[i], mode.response) }
+
+  // If the modes reach everything, the rest is rounding error, which would swamp a weak damping's
+  // misfit.
+  out_of_reach = if passed.size == count { 0.0 } else { vector.length(rest) }
+  singular_values = passed.map(mode => mode.singular_value)
+  Evidence { singular_values, amplitudes, out_of_reach, count }
+}
+
+// A measurement is masked if it and its whole row are 0. Every signal predicts it perfectly, so
+// counting it would suggest that there's no noise. If all are masked, they're all kept, which
+// leaves the outcome undecided.
+pub fn unmasked(matrix: Matrix, measurements: [F64]) -> List<F64> {
+  require measurements.size == matrix.height()
+
+  var kept = List<F64>()
+  for i, value in measurements {
+    if value != 0.0 or matrix.rows[i].any(weight => weight != 0.0) { kept.push(value) }
+  }
+
+  if kept.is_empty() { copy measurements } else { kept }
 }
 
 // If every direction in the measurements is fitted, dampings below this one all have the same
 // score. Working it out for them would go wrong where some directions underflow and others don't.
-fn faintest_damping(modes: [Mode], count: Size) -> F64 {
-  if modes.size < count { return 0.0 }
-  1e-20 * (modes.map(mode => mode.singular_value).min() else 0.0)
+fn Evidence.faintest_damping(self) -> F64 {
+  if @singular_values.size < @count { 0.0 } else { 1e-20 * @singular_values[@count - 1] }
 }
 
 // Returns none if the damping fits any measurements exactly, which leaves nothing to judge it by.
-pub fn validate(
-  modes: [Mode],
-  amplitudes: [F64],
-  out_of_reach: F64,
-  count: Size,
-  damping: F64,
-) -> Validation? {
-  require amplitudes.size == modes.size, modes.size <= count
-
+pub fn Evidence.validate(self, damping: F64) -> Validation? {
   // This is how much of each direction in the measurements is left in the residual.
-  felt = if damping == 0.0 { 0.0 } else { max(damping, faintest_damping(modes, count)) }
-  var left = modes.map(mode => withheld(mode.singular_value, felt))
-  left.grow_to(count, 1.0)
+  felt = if damping == 0.0 { 0.0 } else { max(damping, @faintest_damping()) }
+  var left = @singular_values.map(value => withheld(value, felt))
+  left.grow_to(@count, 1.0)
   most = vector.peak(left)
   if most == 0.0 { return none }
 
   // Only the ratios matter, and scaling keeps the fourth powers from underflowing. If anything is
   // out of reach, `most` is 1.
   weights = left.map(weight => weight / most)
-  misfit =
-    vector.length(List.filled_by(modes.size, i => weights[i] * amplitudes[i])).hypot(out_of_reach)
+  missed = List.filled_by(@amplitudes.size, i => weights[i] * @amplitudes[i])
+  misfit = vector.length(missed).hypot(@out_of_reach)
   squares = math.dot(weights, weights)
-  plain_score = misfit * (F64(count).sqrt() / math.sum(weights))
+  plain_score = misfit * (F64(@count).sqrt() / math.sum(weights))
 
   // Weak damping leaves a residual that rests on a few random numbers. If those happen to be small,
   // the plain score picks a signal that's all noise. So each score is raised by about two standard

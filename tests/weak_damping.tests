@@ -81,15 +81,17 @@ test "every default damping's residual and score match the closed form" {
 }
 
 test "scores keep their digits when the misfit is tiny" {
-  // Each point has a measurement of its own, and any spare one is out of reach.
-  spare: List<F64> = each([], [0.0], [1e-13], [1e-9])
+  // Each point has a measurement of its own, and any spare one is out of reach, or masked if
+  // it's 0.
+  spare: List<F64> = each([], [0.0], [1e-100], [1e-13], [1e-9])
   damping = each(1e-3, 1e-6, 1e-12, 1e-25)
   rows: List<List<F64>> = [[1.0, 0.0], [0.0, 0.5]]
   measurements = [1.0, 0.001] + spare
   instrument = Instrument.from_matrix(rows + spare.map(_ => List.filled(2, 0.0)))
   found = instrument.recover(measurements, none, [damping]).best_effort()
 
-  left = [1.0, 0.5].map(s => damping * damping / (s * s + damping * damping)) + spare.map(_ => 1.0)
+  left = [1.0, 0.5].map(s => damping * damping / (s * s + damping * damping))
+    + spare.filter(value => value != 0.0).map(_ => 1.0)
   residual = mean_square(List.filled_by(left.size, i => left[i] * measurements[i])).sqrt()
   expect agrees(found.noise, residual / mean_square(left).sqrt())
   expect found.trials[0].validation is some(judged) and agrees(judged.score, score(residual, left))
