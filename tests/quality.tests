@@ -143,3 +143,9 @@ test "blur weights need a real point and a real damping" {
 test "a band that no float can hold is refused" {
   expect Instrument.from_matrix([[1e-200]]).recover([0.0], 1e200) fails :overflow
 }
+
+test "an unexplained mean of two readings has their standard error" {
+  twice = Instrument.from_matrix([[1.0], [1.0]])
+  :unexplained(closest) = twice.recover([1.0, 3.0], 0.1) else panic("wrong outcome")
+  expect closest.bands[0].deviation.is_near(1.0, 1e-6)
+}
