@@ -149,3 +149,29 @@ test "an unexplained mean of two readings has their standard error" {
   :unexplained(closest) = twice.recover([1.0, 3.0], 0.1) else panic("wrong outcome")
   expect closest.bands[0].deviation.is_near(1.0, 1e-6)
 }
+
+test "with spare measurements, unexplained bands assume the true variance on average" (
+  texture: Texture,
+  width: Side,
+  spare: Side,
+  seed: u16,
+) {
+  height = width + spare
+  instrument = Instrument.from_matrix(sample_rows(texture, height, width, seed))
+  damping = each(10.0, 0.3, 1e-4)
+
+  // An estimate of variance is a quadratic form in the errors. So its mean, for errors of variance
+  // 1, is its sum over an error of 1 in each measurement in turn.
+  variances = List.filled_by(height, at => {
+    errors = List.filled_by(height, i => if i == at { 1.0 } else { 0.0 })
+    instrument.recover(errors, 0.0, [damping]).best_effort().noise.powi(2)
+  })
+
+  expect variances.sum().is_near(1.0, 1e-9)
+}
+
+test "a fit that only misses by rounding doesn't take the signal for noise" {
+  instrument = Instrument.from_kernel([0.1, 0.8, 0.1], 20, :zero)
+  outcome = instrument.recover(model.noise(20, 1), 0.0, [each(1e-12, 0.0)])
+  expect outcome is :unexplained(closest) and closest.residual <= closest.noise < 1e-13
+}
