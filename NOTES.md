@@ -25,6 +25,6 @@
 - Default dampings that no float can hold are left out, so a matrix near the ends of the floats' range gets fewer than 182, and one of all zeros gets only 0.
 - Cross-validation leaves out a measurement only if it and its whole row are exactly 0. If they all are, the outcome is undecided. A residual, and a noise level that's given, still count them.
 - Only a damping of 0 can lack a score, which it does if it would fit any measurements exactly.
-- The bands of an unexplained outcome assume its residual as the noise level, since the data contradict the level that was given.
+- The bands of an unexplained outcome assume the noise that would leave its residual, since the data contradict the level that was given. That's from 1 to √m times the residual, for m measurements, so a fit that's all but exact still has narrow bands.
 - A kernel isn't normalized, and one of even size is centered just before its middle.
 - If any damping that's tried overflows, the whole call fails, even if that damping wouldn't have been chosen.

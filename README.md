@@ -56,7 +56,7 @@ These hold for every call that doesn't panic (rules.stet has the terms). They're
 - **With a noise level,** the outcome is `:recovered` exactly when some damping that was tried has a residual within it, and then no stronger one has. Otherwise it's `:unexplained`, and holds the closest fit, or the first of several.
 - **With no noise level,** the damping is the first of those with the best score. The outcome is `:undecided` exactly when that score isn't below the root mean square of the measurements that aren't masked.
 - **What's tried:** if you give the dampings, exactly those, and otherwise the whole default list, which ends in 0. Each residual and score is worked out for its own damping, and the residual that's reported is from the signal that you get.
-- **Bands and blur** are worked out for the damping that was chosen, one of each for each point. The bands assume the level that you gave, or the residual if the outcome is unexplained, or the chosen damping's estimate if you gave none. A width is from 1 to the size of the signal, and is missing exactly when the point's own share is at most 2.2e-16.
+- **Bands and blur** are worked out for the damping that was chosen, one of each for each point. The bands assume the level that you gave, or the chosen damping's estimate if you gave none. If the outcome is unexplained, they assume an estimate that's at least the residual. A width is from 1 to the size of the signal, and is missing exactly when the point's own share is at most 2.2e-16.
 - **Every component** of the decomposition is listed once, in order of falling singular value. Its share is from 0 to 1, and its fate matches its share at the chosen damping. One whose singular value is 0 is dropped.
 - **Bad input is refused** by `from_matrix`, `from_kernel`, `measure`, `recover` and `blur_weights`, and the reason that `recover` gives for bad input is a true one. Good input can only fail with `:overflow`, or with `:noise_needed` if there's no noise level. When those two happen is only tested.
 
@@ -66,7 +66,7 @@ These hold for every call that doesn't panic (rules.stet has the terms). They're
 
 ## What's only tested
 - **The decomposition** has to give back generated matrices, and the cutoff for a singular value of 0 is tested to the last bit.
-- **Signals, residuals, shares, scores, noise estimates, bands and blur** are compared with a closed form, for a kernel that wraps around, at dampings from the strongest to the weakest. All but the shares are also compared with plain versions that use no singular values, on generated matrices at moderate dampings. Simulated noise has to stay inside the bands 95% of the time.
+- **Signals, residuals, shares, scores, noise estimates, bands and blur** are compared with a closed form, for a kernel that wraps around, at dampings from the strongest to the weakest. All but the shares are also compared with plain versions that use no singular values, on generated matrices at moderate dampings. Simulated noise has to stay inside the bands 95% of the time. With more measurements than points, an unexplained outcome's estimate has to give the true variance on average.
 - **Masked measurements** change no score, noise estimate or verdict of cross-validation.
 - **Kernels** are compared with a plain convolution, for each kind of edge.
 - **The default dampings'** number and spacing, and which dampings have a score.

@@ -3,22 +3,23 @@
 part of unblur
 
 // The verdict is right, and the damping is the strongest that fits, or else the closest. The bands
-// assume the level, or the residual if that's larger.
-spec fn follows_noise_level(outcome: Outcome, noise: F64) -> Bool {
+// assume the level, or an estimate that's at least the residual if that's larger.
+spec fn follows_noise_level(outcome: Outcome, noise: F64, count: Size) -> Bool {
   match outcome {
     :recovered(found) => found.residual <= noise
       and found.noise == noise
       and every trial in found.trials { trial.damping <= found.damping or trial.residual > noise }
-    :unexplained(found) => found.noise == found.residual
-      and is_first_closest(found)
+    :unexplained(found) => found.noise >= found.residual
+      and is_first_closest(found, count)
       and every trial in found.trials { trial.residual > noise }
     :undecided(_) => false
   }
 }
 
-spec fn is_first_closest(found: Recovery) -> Bool {
+spec fn is_first_closest(found: Recovery, count: Size) -> Bool {
   any at, chosen in found.trials {
     chosen.damping == found.damping
+      and identical(found.noise, choice.noise_behind(chosen, count))
       and (every trial in found.trials { found.residual <= trial.residual })
       and every earlier in 0..at { found.residual < found.trials[earlier].residual }
   }

@@ -48,7 +48,7 @@ pub data Recovery {
   // The root mean square by which the signal, smeared again, misses the measurements.
   residual: F64,
   // The noise level that the bands assume. It's the one that was given, or an estimate if none
-  // was. If the measurements are unexplained, it's the residual.
+  // was. If the measurements are unexplained, it's an estimate that's at least the residual.
   noise: F64,
   // Every damping that was tried, in the order that they were given.
   trials: List<Trial>,
@@ -145,7 +145,10 @@ pub fn Instrument.recover(
 
   claim if fails problem { @is_true_reason(problem, measurements, noise, dampings) }
 
-  claim if succeeds and noise is some(level) { follows_noise_level(result, level) }
+  claim if succeeds and noise is some(level) {
+    follows_noise_level(result, level, measurements.size)
+  }
+
   claim if succeeds and noise is none {
     follows_validation(result, vector.root_mean_square(unmasked(@matrix, measurements)))
   }
@@ -289,7 +292,8 @@ fn Instrument.choose_by_residual(
   }
 
   at = choice.closest(trials)
-  :unexplained(@recovery(measurements, trials, at, trials[at].residual))
+  estimate = choice.noise_behind(trials[at], measurements.size)
+  :unexplained(@recovery(measurements, trials, at, estimate))
 }
 
 fn Instrument.choose_by_validation(self, measurements: [F64], trials: List<Trial>) -> Outcome

@@ -12,12 +12,25 @@ pub data Trial {
   validation: Validation?,
 }
 
+// Returns the noise level that would leave this trial's residual, which is more than the residual
+// because a fit absorbs part of the noise. At least one measurement's worth is taken to be left, or
+// a fit that's all but exact would count the signal's faintest component as noise.
+pub fn noise_behind(trial: Trial, measurement_count: Size) -> F64 {
+  claim if is_finite(trial) { result.is_finite() and result >= trial.residual }
+
+  judged = trial.validation else return trial.residual
+  whole_misfit = trial.residual * F64(measurement_count).sqrt()
+  max(trial.residual, if judged.noise > whole_misfit { whole_misfit } else { judged.noise })
+}
+
 pub spec fn are_finite(trials: [Trial]) -> Bool {
-  every trial in trials {
-    trial.damping.is_finite()
-      and trial.residual.is_finite()
-      and if trial.validation is some(found) { found.score.is_finite() and found.noise.is_finite() }
-  }
+  every trial in trials { is_finite(trial) }
+}
+
+spec fn is_finite(trial: Trial) -> Bool {
+  trial.damping.is_finite()
+    and trial.residual.is_finite()
+    and if trial.validation is some(found) { found.score.is_finite() and found.noise.is_finite() }
 }
 
 // The discrepancy principle. Returns the position of the trial that it picks.

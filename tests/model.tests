@@ -31,6 +31,14 @@ pub fn damped_inverse(rows: [List<F64>], damping: F64) -> List<List<F64>> {
   system.map(row => copy row[columns.size..])
 }
 
+// Returns the matrix that turns measurements into what the damped signal misses them by.
+pub fn residual_maker(rows: [List<F64>], damping: F64) -> List<List<F64>> {
+  var maker =
+    transposed(damped_inverse(rows, damping)).map(column => times(rows, column).map(x => -x))
+  for i in 0..maker.size { maker[i][i] += 1.0 }
+  maker
+}
+
 pub fn sum_of_squares(xs: [F64]) -> F64 { times([copy xs], xs)[0] }
 
 // Returns the root mean square of the differences.

@@ -13,7 +13,13 @@ test "bands and blur match the model" (
   damping = F64(step) / 8.0
   instrument = Instrument.from_matrix(rows)
   recovery = instrument.recover(model.noise(height, Int(seed) + 1), 0.7, [damping]).best_effort()
-  expect recovery.noise == max(0.7, recovery.residual)
+  if recovery.residual <= 0.7 {
+    expect recovery.noise == 0.7
+  } else {
+    left = model.residual_maker(rows, damping).sum(row => model.sum_of_squares(row))
+    expect recovery.noise.is_near(recovery.residual * (F64(height) / max(left, 1.0)).sqrt(), 1e-10)
+  }
+
   check_against_model(instrument, rows, recovery)
 }
 
@@ -161,9 +167,10 @@ test "with spare measurements, unexplained bands assume the true variance on ave
   damping = each(10.0, 0.3, 1e-4)
 
   // An estimate of variance is a quadratic form in the errors. So its mean, for errors of variance
-  // 1, is its sum over an error of 1 in each measurement in turn.
+  // 1, is its sum over an error of 1 in each measurement in turn. The others aren't quite 0, which
+  // would mask them in a row of zeros.
   variances = List.filled_by(height, at => {
-    errors = List.filled_by(height, i => if i == at { 1.0 } else { 0.0 })
+    errors = List.filled_by(height, i => if i == at { 1.0 } else { 1e-100 })
     instrument.recover(errors, 0.0, [damping]).best_effort().noise.powi(2)
   })
 

@@ -2,14 +2,6 @@ import unblur { Instrument }
 import ../src/helpers { Side, Texture, sample_rows }
 import ./model
 
-// Returns the matrix that turns measurements into what the damped signal misses them by.
-fn residual_maker(rows: [List<F64>], damping: F64) -> List<List<F64>> {
-  var maker = model.transposed(model.damped_inverse(rows, damping))
-    .map(column => model.times(rows, column).map(x => -x))
-  for i in 0..maker.size { maker[i][i] += 1.0 }
-  maker
-}
-
 test "the damping is the one that the model scores best" (
   texture: Texture,
   height: Side,
@@ -24,7 +16,7 @@ test "the damping is the one that the model scores best" (
 
   var lowest = F64.infinity(), chosen = F64.nan()
   for trial in recovery.trials {
-    maker = residual_maker(rows, trial.damping)
+    maker = model.residual_maker(rows, trial.damping)
     misfit = model.sum_of_squares(model.times(maker, measurements)).sqrt()
     trace = List.filled_by(height, i => maker[i][i]).sum()
     squares = maker.sum(row => model.sum_of_squares(row))
