@@ -110,3 +110,8 @@ test "a Hadamard mask, which passes every component alike, is undone" {
   :recovered(found) = instrument.recover(instrument.measure(truth), 1e-12) else panic("unexplained")
   expect model.distance(found.signal, truth) < 1e-12
 }
+
+test "a heavily damped component isn't lost in tiny units" {
+  found = Instrument.from_matrix([[1e-300]]).recover([1e-300], 1e-300, [1e-285]).best_effort()
+  expect found.signal[0].is_near(1e-30, 1e-44) and found.bands[0].deviation.is_near(1e-30, 1e-44)
+}
