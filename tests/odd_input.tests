@@ -115,3 +115,25 @@ test "a heavily damped component isn't lost in tiny units" {
   found = Instrument.from_matrix([[1e-300]]).recover([1e-300], 1e-300, [1e-285]).best_effort()
   expect found.signal[0].is_near(1e-30, 1e-44) and found.bands[0].deviation.is_near(1e-30, 1e-44)
 }
+
+test "a point and its band keep their digits, whatever the sizes of the numbers" (
+  weight: Exponent,
+  data: Exponent,
+  damping: Exponent,
+) {
+  // This is w * b / (w² + d²), worked out on the exponents.
+  exponent = weight + data - 2 * max(weight, damping)
+  expected = (1.0 / (1.0 + (0.25).powi((weight - damping).abs()))).ldexp(exponent)
+
+  measured = (1.0).ldexp(data)
+  instrument = Instrument.from_matrix([[(1.0).ldexp(weight)]])
+  outcome = instrument.recover([measured], measured, [(1.0).ldexp(damping)]) catch :overflow {
+    expect not (2.96 * expected).is_finite()
+    return
+  }
+
+  tolerance = max(1e-15 * expected, 5e-324)
+  expect outcome is :recovered(found)
+    and found.signal[0].is_near(expected, tolerance)
+    and found.bands[0].deviation.is_near(expected, tolerance)
+}
