@@ -1,7 +1,6 @@
 // Undoes a matrix one mode at a time, for a given damping.
 
 import math
-import ./damping { share }
 import ./svd { Mode }
 import ./vector
 
@@ -13,7 +12,16 @@ pub fn amplitudes(modes: [Mode], measurements: [F64]) -> List<F64> {
 // Returns how much of a mode's pattern goes into the signal, for this much of its response.
 pub fn undo(mode: Mode, amplitude: F64, damping: F64) -> F64 {
   if mode.singular_value == 0.0 { return 0.0 }
-  share(mode.singular_value, damping) * amplitude / mode.singular_value
+
+  // This is share * amplitude / s, or s * amplitude / (s² + damping²). The exponents are kept
+  // apart, since the steps can underflow or overflow where the result doesn't.
+  larger = max(mode.singular_value, damping)
+  ratio = min(mode.singular_value, damping) / larger
+  (value, value_exponent) = mode.singular_value.frexp()
+  (amount, amount_exponent) = amplitude.frexp()
+  (scale, scale_exponent) = larger.frexp()
+  fraction = (value / scale) * (amount / scale) / (1.0 + ratio * ratio)
+  fraction.ldexp(value_exponent + amount_exponent - 2 * scale_exponent)
 }
 
 pub fn signal(modes: [Mode], amplitudes: [F64], damping: F64, size: Size) -> List<F64> {
