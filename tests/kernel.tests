@@ -92,3 +92,9 @@ test "a size that no memory could hold is refused" {
   expect Instrument.from_kernel([1.0, 2.0], size, each(Edges.all)) fails :too_many_points(given)
     and given == size
 }
+
+// The test's own limit on work is what stops this if it takes the square of the kernel's length.
+test "a long kernel on a short signal is quick" {
+  kernel = model.noise(500_000, 1)
+  expect smear(kernel, [1.0], :full) == kernel
+}
