@@ -98,3 +98,11 @@ test "a long kernel on a short signal is quick" {
   kernel = model.noise(500_000, 1)
   expect smear(kernel, [1.0], :full) == kernel
 }
+
+test "a long kernel is undone with any edges, in time that grows with its length" {
+  kernel = model.noise(300_000, 1)
+  truth = [1.0, -2.0, 0.5]
+  instrument = Instrument.from_kernel(kernel, truth.size, each(Edges.all))
+  outcome = instrument.recover(instrument.measure(truth), 1e-9, [1.0, 0.0])
+  expect outcome is :recovered(found) and model.distance(found.signal, truth) < 1e-9
+}
