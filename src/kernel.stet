@@ -51,9 +51,17 @@ pub fn to_matrix(kernel: [F64], signal_size: Int, edges: Edges) -> Matrix fails 
   var rows = List<List<F64>>()
   for measurement in 0..height {
     var row = List.filled(signal_size, 0.0)
-    for tap, weight in kernel {
+
+    // With :full, a long kernel has many rows, and most of its taps miss the signal in each.
+    (first_tap, end_tap) = if edges == :full {
+      (max(measurement + 1 - signal_size, 0), min(measurement + 1, kernel.size))
+    } else {
+      (0, kernel.size)
+    }
+
+    for tap in first_tap..end_tap {
       if point_at(measurement + center - tap, signal_size, edges) is some(point) {
-        row[point] += weight
+        row[point] += kernel[tap]
       }
     }
 
