@@ -68,3 +68,10 @@ test "with every measurement masked, it's undecided" {
   expect Instrument.from_matrix([[0.0], [0.0]]).recover([0.0, 0.0]) is :undecided(found)
     and found.signal == [0.0]
 }
+
+test "a real measurement of 0 isn't masked" {
+  // The best signal is 1, which misses each of the two measurements by 1.
+  instrument = Instrument.from_matrix([[1.0], [each(1.0, -1.0)]])
+  found = instrument.recover([2.0, 0.0], none, [0.0]).best_effort()
+  expect found.noise.is_near((2.0).sqrt(), 1e-14)
+}

@@ -96,3 +96,20 @@ test "scores keep their digits when the misfit is tiny" {
   expect agrees(found.noise, residual / mean_square(left).sqrt())
   expect found.trials[0].validation is some(judged) and agrees(judged.score, score(residual, left))
 }
+
+test "weak dampings only share a score once it has stopped changing" {
+  damping = (0.1).powi(each(1..=30))
+  instrument = Instrument.from_matrix([[1.0, 0.0], [0.0, 0.5]])
+  found = instrument.recover([1.0, 0.0], none, [damping]).best_effort()
+
+  left = [1.0, 0.5].map(s => damping * damping / (s * s + damping * damping))
+  expected = score(mean_square([left[0], 0.0]).sqrt(), left)
+  expect found.trials[0].validation is some(judged) and judged.score.is_near(expected, 1e-14)
+}
+
+test "rounding in the strong measurements isn't taken for noise" {
+  // The two strong components have a singular value of 5, and all of the measurements' length.
+  rows: List<List<F64>> = [[3.0, 4.0, 0.0], [4.0, -3.0, 0.0], [0.0, 0.0, 5e-12]]
+  found = Instrument.from_matrix(rows).recover([0.28, 0.96, 0.0], none, [1e-20]).best_effort()
+  expect agrees(found.noise, 1e-24)
+}
