@@ -4,9 +4,11 @@
 - **What is "the noise level"?** It's taken to be the root mean square of the errors in the measurements, in their own unit, and the same for all of them. A residual is a root mean square too, and the two are compared with no hidden margin.
 - **When is a component kept, damped or dropped?** Damping is gradual, so the words need cutoffs. A component is kept if at least 99% of it comes through, and dropped if at most 1% does.
 - **What comes back when no candidate explains the data?** The closest fit that was tried, inside an outcome of its own, so that a caller can't take it for a success.
-- **Which cross-validation?** The generalized kind, with each score raised by about two of its standard errors. On 40 heavily blurred points, the plain score picked a signal that was all noise in about one run in five, and this one in about one in twenty. It costs some sharpness when a mild blur hides a spiky signal with almost no noise.
+- **Which cross-validation?** The generalized kind, with each score raised by about two of its standard errors. On 40 heavily blurred points, the plain score picked a signal that was all noise in about one run in five, and this one in about one in twenty. It costs some sharpness when a mild blur hides a spiky signal with almost no noise. Should it be more cautious still? Multiplying each score by exp(2 / its degrees of freedom) cut the runs with a far too low noise estimate from 10% to 2% on 40 mildly blurred points, and from 3% to 0.4% on 200. But it left most runs on 8 points undecided with `:zero` edges, and made one spiky signal's error 60 times larger.
+- **Is a repeated measurement a copy, or a second reading?** Two equal rows with equal measurements count as two readings that agree, since rounded readings often do. If one is a copy, cross-validation can see no noise, and return a signal that's all noise with narrow bands. Counting them once would prevent that, but would overstate the noise in rounded readings.
+- **Should one damping that overflows fail the call?** It does, even if that damping wouldn't have been chosen. It could be left out of the trials instead.
 - **What is "how widely a point is blurred"?** It's a count of the points that are mixed into it, and not a distance, since a matrix's columns needn't lie along a line. `blur_weights` shows which points they are.
-- **How large may a signal be?** The spec gives no limit, so `from_kernel` only refuses a size that no machine could hold, above 2^24 points. A smaller one can still run out of memory.
+- **How large may a signal be?** The spec gives no limit, so `from_kernel` only refuses a size that no machine could hold, above 2^24 points. A smaller one can still run out of memory, which stops the caller's program: 100,000 points need 80 GB for the matrix alone. The alternative is a limit that the caller can raise.
 
 ## Rules that must always hold
 1. With a known noise level, the signal that I get explains my measurements to within that level, and no stronger damping that was tried does.
@@ -27,4 +29,3 @@
 - Only a damping of 0 can lack a score, which it does if it would fit any measurements exactly.
 - The bands of an unexplained outcome assume the noise that would leave its residual, since the data contradict the level that was given. That's from 1 to √m times the residual, for m measurements, so a fit that's all but exact still has narrow bands.
 - A kernel isn't normalized, and one of even size is centered just before its middle.
-- If any damping that's tried overflows, the whole call fails, even if that damping wouldn't have been chosen.

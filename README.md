@@ -48,7 +48,8 @@ Bad input fails with a `Problem` that says what's wrong. Each outcome holds a `R
 ## Reading the answer
 - **The noise level is a ceiling** on the root mean square of the errors. A sample's errors exceed their standard deviation about half the time, so allow some room: a factor of 1 + 2/√(2m) for m measurements is usually enough. If some measurements are noisier than others, divide each one and its row by its own deviation first. To mask a bad one, set it and its row to 0.
 - **The bands cover noise alone,** for the damping that was chosen. The blur that's left lowers a narrow peak by more than they show, so read them beside the widths.
-- **Give the noise level if you know it.** With a few dozen measurements or fewer, cross-validation sometimes takes noise for signal, and then its bands are too narrow as well.
+- **Give the noise level if you know it.** Cross-validation sometimes takes noise for signal, and then the outcome is still `:recovered`, with bands that are too narrow. For the kernel above, its noise estimate was under a quarter of the truth in up to 10% of runs on a smooth signal of 40 points, and in about 3% on 200 or 1,000. On a spiky signal with little noise, it was up to 20%.
+- **Don't copy or interpolate measurements** to fill a gap, but mask it. The bands and cross-validation assume independent errors. Without a noise level, one copy of a measurement and its row can pass for proof that there's no noise, and ruin the signal.
 - **Making an instrument is the slow step,** so reuse it. It took 2 s for 1,000 points, 14 s for 2,000 and 3 minutes (and 600 MB) for 4,000. A recovery of 1,000 points then took 0.3 s. A kernel costs as much as a matrix, so this suits spectra and profiles, and not whole photographs.
 
 ## What's proved
@@ -56,7 +57,7 @@ These hold for every call that doesn't panic (rules.stet has the terms). They're
 - **With a noise level,** the outcome is `:recovered` exactly when some damping that was tried has a residual within it, and then no stronger one has. Otherwise it's `:unexplained`, and holds the closest fit, or the first of several.
 - **With no noise level,** the damping is the first of those with the best score. The outcome is `:undecided` exactly when that score isn't below the root mean square of the measurements that aren't masked.
 - **What's tried:** if you give the dampings, exactly those, and otherwise the whole default list, which ends in 0. Each residual and score is worked out for its own damping, and the residual that's reported is from the signal that you get.
-- **Bands and blur** are worked out for the damping that was chosen, one of each for each point. The bands assume the level that you gave, or the chosen damping's estimate if you gave none. If the outcome is unexplained, they assume an estimate that's at least the residual. A width is from 1 to the size of the signal, and is missing exactly when the point's own share is at most 2.2e-16.
+- **Bands and blur** are worked out for the damping that was chosen, one of each for each point. The bands assume the level that you gave, or the chosen damping's estimate if you gave none. If the outcome is unexplained, they assume an estimate that's at least the residual. A width is clamped to between 1 and the size of the signal, and is missing exactly when the point's own share is at most 2.2e-16.
 - **Every component** of the decomposition is listed once, in order of falling singular value. Its share is from 0 to 1, and its fate matches its share at the chosen damping. One whose singular value is 0 is dropped.
 - **Bad input is refused** by `from_matrix`, `from_kernel`, `measure`, `recover` and `blur_weights`, and the reason that `recover` gives for bad input is a true one. Good input can only fail with `:overflow`, or with `:noise_needed` if there's no noise level. When those two happen is only tested.
 
@@ -67,7 +68,7 @@ These hold for every call that doesn't panic (rules.stet has the terms). They're
 ## What's only tested
 - **The decomposition** has to give back generated matrices, and the cutoff for a singular value of 0 is tested to the last bit.
 - **Signals, residuals, shares, scores, noise estimates, bands and blur** are compared with a closed form, for a kernel that wraps around, at dampings from the strongest to the weakest. All but the shares are also compared with plain versions that use no singular values, on generated matrices at moderate dampings. Simulated noise has to stay inside the bands 95% of the time. With more measurements than points, an unexplained outcome's estimate has to give the true variance on average.
-- **Masked measurements** change no score, noise estimate or verdict of cross-validation.
+- **Masked measurements** are found, and change no score, noise estimate or verdict of cross-validation.
 - **Kernels** are compared with a plain convolution, for each kind of edge.
 - **The default dampings'** number and spacing, and which dampings have a score.
 - **The other calls:** the reasons that they give for a refusal, and that `pattern` and `blur_weights` return finite numbers.
