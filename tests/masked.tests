@@ -1,7 +1,7 @@
 // A caller masks a bad measurement by giving it a weight of 0, which blanks both it and its row.
 
 import random
-import unblur { Instrument }
+import unblur { Instrument, Outcome }
 import ../src/helpers { Side, Texture, sample_rows }
 import ./model
 
@@ -74,4 +74,49 @@ test "a real measurement of 0 isn't masked" {
   instrument = Instrument.from_matrix([[1.0], [each(1.0, -1.0)]])
   found = instrument.recover([2.0, 0.0], none, [0.0]).best_effort()
   expect found.noise.is_near((2.0).sqrt(), 1e-14)
+}
+
+// One point is read as 1 and 3, and two more readings are masked.
+fn read_twice(noise: F64?, dampings: [F64]?) -> Outcome {
+  Instrument.from_matrix([[1.0], [1.0], [0.0], [0.0]])
+    .recover([1.0, 3.0, 0.0, 0.0], noise, dampings)
+}
+
+fn has_six_figures(found: F64, expected: F64) -> Bool { found.is_near(expected, 5e-6 * expected) }
+
+test "masking doesn't loosen the noise level" {
+  :unexplained(closest) = read_twice(0.8, none) else panic("wrong outcome")
+  expect has_six_figures(closest.signal[0], 2.0) and has_six_figures(closest.residual, 1.0)
+  expect has_six_figures(closest.noise, 1.41421)
+  expect has_six_figures(closest.bands[0].deviation, 1.0)
+}
+
+test "masking doesn't let a stronger damping through" {
+  :recovered(found) = read_twice(1.2, [2.0, 1.0, 0.5, 0.0]) else panic("wrong outcome")
+  for i, expected in [1.66667, 1.20185, 1.02439, 1.0] {
+    expect has_six_figures(found.trials[i].residual, expected)
+  }
+
+  expect found.damping == 0.5 and has_six_figures(found.signal[0], 1.77778)
+  expect has_six_figures(found.bands[0].deviation, 0.754247)
+}
+
+test "a residual leaves out masked measurements with no noise level too" {
+  found = read_twice(none, [0.0]).best_effort()
+  expect has_six_figures(found.signal[0], 2.0) and has_six_figures(found.residual, 1.0)
+  expect has_six_figures(found.noise, 1.41421)
+}
+
+test "a dark reading that isn't 0 still counts" {
+  instrument = Instrument.from_matrix([[1.0], [1.0], [0.0], [0.0]])
+  :unexplained(closest) =
+    instrument.recover([1.0, 3.0, 2.0, 0.0], 1.3, [0.0]) else panic("wrong outcome")
+  expect has_six_figures(closest.signal[0], 2.0) and has_six_figures(closest.residual, 1.41421)
+  expect has_six_figures(closest.noise, 1.73205)
+}
+
+test "with every measurement masked, zeros are within any noise level" {
+  expect Instrument.from_matrix([[0.0], [0.0]]).recover([0.0, 0.0], 0.0) is :recovered(found)
+    and found.signal == [0.0]
+    and found.residual == 0.0
 }
