@@ -17,12 +17,13 @@ test "a dead pixel that's masked doesn't pass for a measurement with no noise" {
   expect found.noise.is_near(0.01, 0.0025)
 }
 
-// Masked measurements say nothing, so the answer has to be the one without them.
-fn check_blanks_change_nothing(rows: List<List<F64>>, dampings: [F64], blanks: Side, seed: Int) {
-  exact = model.times(rows, model.noise(rows[0].size, seed + 1))
-  measurements = model.with_noise(exact, 0.3, seed + 2)
-  plain = Instrument.from_matrix(rows).recover(measurements, none, dampings)
-
+// Puts masked measurements in at random places, with zeros of both signs.
+fn with_blanks(
+  rows: List<List<F64>>,
+  measurements: List<F64>,
+  blanks: Size,
+  seed: Int,
+) -> (List<List<F64>>, List<F64>) {
   var rng = random.new(seed), masked_rows = copy rows, masked_measurements = copy measurements
   for _ in 0..blanks {
     at = rng.below(masked_rows.size + 1)
@@ -30,6 +31,16 @@ fn check_blanks_change_nothing(rows: List<List<F64>>, dampings: [F64], blanks: S
     masked_measurements.insert(at, 0.0 * rng.normal())
   }
 
+  (masked_rows, masked_measurements)
+}
+
+// Masked measurements say nothing, so the answer has to be the one without them.
+fn check_blanks_change_nothing(rows: List<List<F64>>, dampings: [F64], blanks: Side, seed: Int) {
+  exact = model.times(rows, model.noise(rows[0].size, seed + 1))
+  measurements = model.with_noise(exact, 0.3, seed + 2)
+  plain = Instrument.from_matrix(rows).recover(measurements, none, dampings)
+
+  (masked_rows, masked_measurements) = with_blanks(rows, measurements, blanks, seed)
   masked = Instrument.from_matrix(masked_rows).recover(masked_measurements, none, dampings)
   expect (masked is :recovered(_)) == (plain is :recovered(_))
   for i, trial in masked.best_effort().trials {
@@ -62,6 +73,71 @@ test "masked measurements change nothing under weak damping either" (
 ) {
   rows = sample_rows(:dense, height, width, seed)
   check_blanks_change_nothing(rows, [1e-6, 1e-16, 1e-200, 0.0], blanks, seed)
+}
+
+fn agrees(found: F64, expected: F64) -> Bool {
+  found.is_near(expected, 1e-9 * max(1.0, expected.abs()))
+}
+
+fn check_same_answer(masked: Outcome, deleted: Outcome) {
+  expect (masked is :recovered(_)) == (deleted is :recovered(_))
+  expect (masked is :unexplained(_)) == (deleted is :unexplained(_))
+
+  (found, expected) = (masked.best_effort(), deleted.best_effort())
+  expect found.damping == expected.damping
+  expect agrees(found.residual, expected.residual) and agrees(found.noise, expected.noise)
+  for i, trial in expected.trials { expect agrees(found.trials[i].residual, trial.residual) }
+  for point, value in expected.signal {
+    expect agrees(found.signal[point], value)
+    expect agrees(found.bands[point].deviation, expected.bands[point].deviation)
+    expect agrees(found.blur[point].own_share, expected.blur[point].own_share)
+
+    // Below this, rounding would spoil the ratio.
+    if expected.blur[point].own_share > 1e-6 and expected.blur[point].width is some(width) {
+      expect found.blur[point].width is some(other) and agrees(other, width)
+    }
+  }
+}
+
+// Some textures have rows of zeros, which get dark readings, so these are drawn beside masked ones.
+test "masking a measurement gives what deleting it would" (
+  texture: Texture,
+  height: Side,
+  width: Side,
+  blanks: Side,
+  seed: u16,
+) {
+  rows = sample_rows(texture, height, width, seed)
+  measurements = model.noise(height, Int(seed) + 1)
+  (masked_rows, masked_measurements) = with_blanks(rows, measurements, blanks, seed)
+  (masked, deleted) = (Instrument.from_matrix(masked_rows), Instrument.from_matrix(rows))
+
+  // Rounding picks among scores or closest fits that tie, so those get one damping at a time.
+  for noise in [none, some(0.0), some(0.1), some(0.5), some(1.0)] {
+    for damping in [4.0, 0.5, 0.01] {
+      outcome = masked.recover(masked_measurements, noise, [damping])
+      check_same_answer(outcome, deleted.recover(measurements, noise, [damping]))
+      expect outcome.best_effort().components.size == min(height + blanks, width)
+    }
+  }
+
+  // This level is just enough for the middle damping.
+  level = 1.001 * deleted.recover(measurements, 0.0, [0.5]).best_effort().residual
+  check_same_answer(
+    masked.recover(masked_measurements, level, [0.01, 4.0, 0.5, 0.6]),
+    deleted.recover(measurements, level, [0.01, 4.0, 0.5, 0.6]),
+  )
+}
+
+test "a spectrum with a quarter masked is recovered within the level of the rest" {
+  all_rows = model.gaussian_blur(128, 2.0)
+  rows = List.filled_by(96, i => all_rows[i + i / 3])
+  measurements = model.with_noise(model.times(rows, model.two_hills(128)), 0.01, 1)
+  (masked_rows, masked_measurements) = with_blanks(rows, measurements, 32, 1)
+  level = each(0.01, 0.012, 0.014)
+  expect Instrument.from_matrix(masked_rows).recover(masked_measurements, level)
+      is :recovered(found)
+    and model.distance(model.times(rows, found.signal), measurements) <= level
 }
 
 test "with every measurement masked, it's undecided" {
