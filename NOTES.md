@@ -17,15 +17,16 @@
 4. The noise bands and blur widths describe the signal that I was given, and don't make it look better than it is.
 5. With no noise level, the damping is the one that cross-validation scores best.
 6. Bad input is refused with a reason. I never get a NaN or an infinity as an answer.
+7. Masking a measurement gives me what deleting it and its row would, but for rounding, so long as one is left: the same outcome, damping, signal, residuals, noise, bands and blur.
 
 ## Other rules
-- There are as many components as measurements or points, whichever is fewer. With fewer measurements, the detail that's never measured isn't a component, and shows in the widths.
+- There are as many components as measurements or points, whichever is fewer, and masked measurements count for that. With fewer measurements, the detail that's never measured isn't a component, and shows in the widths.
 - A singular value counts as 0 if it's at most 2.2e-16 times the largest, times the matrix's longer side. Its component is dropped whatever the damping.
 - A point has no width if its own share is at most 2.2e-16. Any other has one from 1 to the size of the signal.
 - A residual that equals the noise level is within it. Rounding counts toward a residual, so a level of 0 is accepted, but is usually unexplained.
 - If scores or closest fits tie, the damping that was tried first wins. The default ones are tried strongest first.
 - Default dampings that no float can hold are left out, so a matrix near the ends of the floats' range gets fewer than 182, and one of all zeros gets only 0.
-- Cross-validation leaves out a measurement only if it and its whole row are exactly 0. If they all are, the outcome is undecided. A residual, and a noise level that's given, still count them.
+- A measurement is masked only if it and its whole row are exactly 0, so a dark reading (a row of zeros) that isn't 0 counts. If all are masked, the signal and the residual are 0, and the outcome is recovered with a noise level and undecided without one.
 - Only a damping of 0 can lack a score, which it does if it would fit any measurements exactly.
-- The bands of an unexplained outcome assume the noise that would leave its residual, since the data contradict the level that was given. That's from 1 to √m times the residual, for m measurements, so a fit that's all but exact still has narrow bands.
+- The bands of an unexplained outcome assume the noise that would leave its residual, since the data contradict the level that was given. That's from 1 to √m times the residual, for m measurements that aren't masked, so a fit that's all but exact still has narrow bands.
 - A kernel isn't normalized, and one of even size is centered just before its middle.

@@ -13,8 +13,7 @@ import ./src/matrix { Matrix, is_finite_rectangle }
 import ./src/problem { check_damping, check_no_overflow, check_noise, check_numbers }
 import ./src/quality
 import ./src/svd { Mode }
-import ./src/validation { Evidence, unmasked }
-import ./src/vector
+import ./src/validation { Evidence }
 
 pub type Problem = problem.Problem
 pub type Input = problem.Input
@@ -45,7 +44,8 @@ pub data Recovery {
   components: List<Component>,
   // The damping that was chosen, in the unit of the matrix's entries.
   damping: F64,
-  // The root mean square by which the signal, smeared again, misses the measurements.
+  // The root mean square by which the signal, smeared again, misses the measurements that
+  // aren't masked.
   residual: F64,
   // The noise level that the bands assume. It's the one that was given, or an estimate if none
   // was. If the measurements are unexplained, it's an estimate that's at least the residual.
@@ -127,7 +127,8 @@ pub fn Instrument.measure(self, signal: [F64]) -> List<F64> fails Problem {
 
 // Recovers the signal behind the measurements. `noise` is the root mean square of their errors, and
 // the damping is the strongest whose residual stays within it. With no noise level, the damping is
-// the one that cross-validation scores best.
+// the one that cross-validation scores best. A measurement is masked if it and its whole row are 0,
+// and then it counts for nothing.
 //
 // Unless you give the `dampings` to try, they run from one that drops every component down to none
 // at all, with ten to each power of ten.
@@ -146,11 +147,11 @@ pub fn Instrument.recover(
   claim if fails problem { @is_true_reason(problem, measurements, noise, dampings) }
 
   claim if succeeds and noise is some(level) {
-    follows_noise_level(result, level, measurements.size)
+    follows_noise_level(result, level, @matrix.unmasked(measurements).size)
   }
 
   claim if succeeds and noise is none {
-    follows_validation(result, vector.root_mean_square(unmasked(@matrix, measurements)))
+    follows_validation(result, @matrix.error_of_zeros(measurements))
   }
 
   claim if succeeds and dampings is some(given) {
@@ -292,7 +293,7 @@ fn Instrument.choose_by_residual(
   }
 
   at = choice.closest(trials)
-  estimate = choice.noise_behind(trials[at], measurements.size)
+  estimate = choice.noise_behind(trials[at], @matrix.unmasked(measurements).size)
   :unexplained(@recovery(measurements, trials, at, estimate))
 }
 
@@ -302,7 +303,7 @@ fn Instrument.choose_by_validation(self, measurements: [F64], trials: List<Trial
 
   (at, best) = choice.best_validated(trials) else fail :noise_needed
   recovery = @recovery(measurements, trials, at, best.noise)
-  if best.score < vector.root_mean_square(unmasked(@matrix, measurements)) {
+  if best.score < @matrix.error_of_zeros(measurements) {
     :recovered(recovery)
   } else {
     :undecided(recovery)

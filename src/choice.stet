@@ -6,7 +6,7 @@ import ./validation { Validation }
 // A damping that was tried.
 pub data Trial {
   damping: F64,
-  // The root mean square by which this damping's signal misses the measurements.
+  // The root mean square by which this damping's signal misses the unmasked measurements.
   residual: F64,
   // This is none if the damping would fit any measurements exactly.
   validation: Validation?,
@@ -15,11 +15,11 @@ pub data Trial {
 // Returns the noise level that would leave this trial's residual, which is more than the residual
 // because a fit absorbs part of the noise. At least one measurement's worth is taken to be left, or
 // a fit that's all but exact would count the signal's faintest component as noise.
-pub fn noise_behind(trial: Trial, measurement_count: Size) -> F64 {
+pub fn noise_behind(trial: Trial, unmasked_count: Size) -> F64 {
   claim if is_finite(trial) { result.is_finite() and result >= trial.residual }
 
   judged = trial.validation else return trial.residual
-  whole_misfit = trial.residual * F64(measurement_count).sqrt()
+  whole_misfit = trial.residual * F64(unmasked_count).sqrt()
   max(trial.residual, if judged.noise > whole_misfit { whole_misfit } else { judged.noise })
 }
 

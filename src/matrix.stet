@@ -5,8 +5,16 @@ import math
 import ./problem { Problem }
 import ./vector
 
-pub type Matrix { pub readonly rows: List<List<F64>>, pub readonly width: Size }
-  where rows.size >= 1 and width >= 1 and every row in rows { row.size == width }
+pub type Matrix {
+  pub readonly rows: List<List<F64>>,
+  pub readonly width: Size,
+  // Whether each row is all zeros, which is kept because every residual needs it.
+  is_blank: List<Bool>,
+} where rows.size >= 1 and width >= 1 and every row in rows { row.size == width }
+  claim @is_blank.size == @rows.size
+  claim every i, row in @rows {
+    @is_blank[i] == every weight in row { weight == 0.0 }
+  }
 
 pub spec fn is_finite_rectangle(rows: [List<F64>]) -> Bool {
   rows.size >= 1 and rows[0].size >= 1 and every row in rows {
@@ -26,7 +34,8 @@ pub fn Matrix.new(take rows: List<List<F64>>) -> Matrix fails Problem {
     fail :not_finite(:matrix, at)
   }
 
-  Matrix { rows, width }
+  is_blank = rows.map(row => row.all(weight => weight == 0.0))
+  Matrix { rows, width, is_blank }
 }
 
 pub fn Matrix.height(self) -> Size { @rows.size }
@@ -37,10 +46,40 @@ pub fn Matrix.times(self, signal: [F64]) -> List<F64> {
   @rows.map(row => math.dot(row, signal))
 }
 
-// Returns the root mean square by which the signal misses the measurements.
+spec fn Matrix.is_masked(self, measurements: [F64], at: Int) -> Bool {
+  measurements[at] == 0.0 and every weight in @rows[at] { weight == 0.0 }
+}
+
+// Returns the positions of the measurements that count. One is masked if it and its whole row are
+// 0. Every signal predicts it perfectly, so counting it would flatter any fit. If all are masked,
+// they all count, which leaves cross-validation undecided.
+pub fn Matrix.unmasked(self, measurements: [F64]) -> List<Int> {
+  require measurements.size == @height()
+
+  spec are_all_masked = every at in 0..@height() { @is_masked(measurements, at) }
+  claim every at in result { 0 <= at < @height() }
+  claim every i in 1..result.size { result[i - 1] < result[i] }
+  claim every at in 0..@height() {
+    result.has(at) == (are_all_masked or not @is_masked(measurements, at))
+  }
+
+  var kept = List<Int>()
+  for at, value in measurements {
+    if value != 0.0 or not @is_blank[at] { kept.push(at) }
+  }
+
+  if kept.is_empty() { List.filled_by(@height(), at => at) } else { kept }
+}
+
+// Returns the root mean square by which the signal misses the measurements that aren't masked.
 pub fn Matrix.residual(self, signal: [F64], measurements: [F64]) -> F64 {
   require signal.size == @width, measurements.size == @height()
 
-  predicted = @times(signal)
-  vector.root_mean_square(List.filled_by(@height(), i => predicted[i] - measurements[i]))
+  misses = @unmasked(measurements).map(at => math.dot(@rows[at], signal) - measurements[at])
+  vector.root_mean_square(misses)
+}
+
+// Returns the root mean square of the measurements that aren't masked.
+pub fn Matrix.error_of_zeros(self, measurements: [F64]) -> F64 {
+  vector.root_mean_square(@unmasked(measurements).map(at => measurements[at]))
 }

@@ -28,7 +28,7 @@ pub type Evidence {
 } where amplitudes.size == singular_values.size and singular_values.size <= count
 
 pub fn Evidence.new(matrix: Matrix, modes: [Mode], measurements: [F64]) -> Evidence {
-  count = unmasked(matrix, measurements).size
+  count = matrix.unmasked(measurements).size
 
   // A masked measurement adds no mode, so any past the count could only be rounding error.
   passed = modes[..min(modes.count(mode => mode.singular_value > 0.0), count)]
@@ -41,20 +41,6 @@ pub fn Evidence.new(matrix: Matrix, modes: [Mode], measurements: [F64]) -> Evide
   out_of_reach = if passed.size == count { 0.0 } else { vector.length(rest) }
   singular_values = passed.map(mode => mode.singular_value)
   Evidence { singular_values, amplitudes, out_of_reach, count }
-}
-
-// A measurement is masked if it and its whole row are 0. Every signal predicts it perfectly, so
-// counting it would suggest that there's no noise. If all are masked, they're all kept, which
-// leaves the outcome undecided.
-pub fn unmasked(matrix: Matrix, measurements: [F64]) -> List<F64> {
-  require measurements.size == matrix.height()
-
-  var kept = List<F64>()
-  for i, value in measurements {
-    if value != 0.0 or matrix.rows[i].any(weight => weight != 0.0) { kept.push(value) }
-  }
-
-  if kept.is_empty() { copy measurements } else { kept }
 }
 
 // If every direction in the measurements is fitted, dampings below this one all have the same
