@@ -196,3 +196,10 @@ test "with every measurement masked, zeros are within any noise level" {
     and found.signal == [0.0]
     and found.residual == 0.0
 }
+
+test "masking doesn't hide a faint component" {
+  rows: List<List<F64>> = [[1.0, 0.0], [0.0, 1e-14]]
+  (masked_rows, measurements) = with_blanks(rows, [1.0, 1.0], each(0, 100), 1)
+  expect Instrument.from_matrix(masked_rows).recover(measurements, 0.1) is :recovered(found)
+    and found.signal[1] > 0.8e14
+}
