@@ -203,3 +203,33 @@ test "masking doesn't hide a faint component" {
   expect Instrument.from_matrix(masked_rows).recover(measurements, 0.1) is :recovered(found)
     and found.signal[1] > 0.8e14
 }
+
+type FewRows = Int where 0 <= it <= 12
+
+test "the cutoff for a singular value counts dark readings, and not masked ones" (
+  width: Side,
+  dark: FewRows,
+  blanks: FewRows,
+  seed: u16,
+) {
+  // A diagonal matrix is decomposed with no rounding.
+  cutoff = (1.0).ldexp(-52) * F64(max(width + 1, 2 + dark))
+  is_seen = each(false, true)
+  faint = if is_seen { cutoff.nextafter(1.0) } else { cutoff }
+  var rows = List.filled(2 + dark + blanks, List.filled(width + 1, 0.0))
+  (rows[0][0], rows[1][1]) = (1.0, faint)
+  measurements = [1.0, 1.0] + model.noise(dark, seed) + List.filled(blanks, 0.0)
+  instrument = Instrument.from_matrix(rows)
+
+  noise = each(some(0.0), some(9.0), none)
+  found = instrument.recover(measurements, noise, [1e-30]).best_effort()
+  expect found.components[1].singular_value == if is_seen { faint } else { 0.0 }
+  expect (found.components[1].fate == :kept) == is_seen
+  expect agrees(found.signal[1] * faint, if is_seen { 1.0 } else { 0.0 })
+  expect agrees(found.bands[1].deviation * faint, if is_seen { found.noise } else { 0.0 })
+  expect agrees(found.blur[1].own_share, if is_seen { 1.0 } else { 0.0 })
+
+  // This call has no measurements, so none is masked.
+  is_weighed = faint > (1.0).ldexp(-52) * F64(max(width + 1, rows.size))
+  expect instrument.blur_weights(1, 0.0)[1] == if is_weighed { 1.0 } else { 0.0 }
+}
