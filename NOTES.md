@@ -21,7 +21,7 @@
 
 ## Other rules
 - There are as many components as measurements or points, whichever is fewer, and masked measurements count for that. With fewer measurements, the detail that's never measured isn't a component, and shows in the widths.
-- A singular value counts as 0 if it's at most 2.2e-16 times the largest, times the matrix's longer side. Its component is dropped whatever the damping.
+- A singular value counts as 0 if it's at most 2.2e-16 times the largest, times the number of points or of unmasked measurements, whichever is more. Its component is dropped whatever the damping. `blur_weights` isn't given the measurements, so it counts every row for that.
 - A point has no width if its own share is at most 2.2e-16. Any other has one from 1 to the size of the signal.
 - A residual that equals the noise level is within it. Rounding counts toward a residual, so a level of 0 is accepted, but is usually unexplained.
 - If scores or closest fits tie, the damping that was tried first wins. The default ones are tried strongest first.

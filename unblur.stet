@@ -165,7 +165,8 @@ pub fn Instrument.recover(
       and trials[trials.size - 1].damping == 0.0
   }
 
-  claim if succeeds { @is_sound(result.best_effort()) }
+  spec used = @without_faint_modes(measurements) else self
+  claim if succeeds { used.is_sound(result.best_effort()) }
 
   // The residuals that the rules judge are really those of the signals.
   claim if succeeds {
@@ -174,18 +175,21 @@ pub fn Instrument.recover(
 
   claim if succeeds {
     every trial in result.best_effort().trials {
-      trial.residual == @matrix.residual(@signal_for(measurements, trial.damping), measurements)
+      trial.residual == @matrix.residual(used.signal_for(measurements, trial.damping), measurements)
     }
   }
 
   claim if succeeds {
-    identical(result.best_effort().signal, @signal_for(measurements, result.best_effort().damping))
+    identical(
+      result.best_effort().signal,
+      used.signal_for(measurements, result.best_effort().damping),
+    )
   }
 
   // Each score is that of its own damping.
   claim if succeeds {
     every trial in result.best_effort().trials {
-      identical(trial.validation, @validation_for(measurements, trial.damping))
+      identical(trial.validation, used.validation_for(measurements, trial.damping))
     }
   }
 
@@ -193,22 +197,25 @@ pub fn Instrument.recover(
   // tried.
   claim if succeeds {
     found = result.best_effort()
-    identical(found.blur, quality.blur(@modes, found.damping, @signal_size()))
-      and identical(found.bands, quality.bands(@modes, found.damping, found.noise, found.signal))
+    identical(found.blur, quality.blur(used.modes, found.damping, @signal_size()))
+      and identical(
+        found.bands,
+        quality.bands(used.modes, found.damping, found.noise, found.signal),
+      )
   }
 
   claim if succeeds {
     every i, component in result.best_effort().components {
-      identical(component.amplitude, inversion.amplitudes(@modes, measurements)[i])
+      identical(component.amplitude, inversion.amplitudes(used.modes, measurements)[i])
     }
   }
 
   check_numbers(:measurements, measurements, @measurement_count())
   if noise is some(level) { check_noise(level) }
-  trials = @try_dampings(measurements, @candidates(dampings))
-  match noise {
-    some(level) => @choose_by_residual(measurements, trials, level)
-    none => @choose_by_validation(measurements, trials)
+  candidates = @candidates(dampings)
+  match @without_faint_modes(measurements) {
+    some(coarser) => coarser.choose(measurements, noise, candidates)
+    none => @choose(measurements, noise, candidates)
   }
 }
 
@@ -217,12 +224,36 @@ pub fn Instrument.recover(
 pub fn Instrument.blur_weights(self, point: Int, damping: F64) -> List<F64> fails Problem {
   claim succeeds == (0 <= point < @matrix.width and damping.is_finite() and damping >= 0.0)
   claim if succeeds {
-    identical(result, quality.weights(@modes, damping, point, @signal_size()))
+    identical(result, quality.weights(@clear_modes(), damping, point, @signal_size()))
   }
 
   if not (0 <= point < @signal_size()) { fail :no_such_point(point) }
   check_damping(damping)
-  quality.weights(@modes, damping, point, @signal_size())
+  quality.weights(@clear_modes(), damping, point, @signal_size())
+}
+
+// Returns the modes that are clear of rounding error even if no measurement is masked.
+fn Instrument.clear_modes(self) -> [Mode] {
+  @modes[..svd.rank(@matrix, @modes, @measurement_count())]
+}
+
+// Dark readings raise the cutoff for a singular value, and only the measurements tell them from
+// masked ones. If that loses a mode, which is rare, this returns a copy in which it's 0.
+fn Instrument.without_faint_modes(self, measurements: [F64]) -> Instrument? {
+  claim if result is some(coarser) {
+    identical(coarser.matrix, @matrix) and every i, mode in coarser.modes {
+      identical(mode, @modes[i]) or identical(mode, Mode { ..@modes[i], singular_value: 0.0 })
+    }
+  }
+
+  rank = svd.rank(@matrix, @modes, @matrix.unmasked(measurements).size)
+  if @modes[rank..].all(mode => mode.singular_value == 0.0) { return none }
+
+  modes = List.filled_by(@modes.size, i => {
+    if i < rank { @modes[i] } else { Mode { ..@modes[i], singular_value: 0.0 } }
+  })
+
+  Instrument { matrix: @matrix, modes }
 }
 
 fn Instrument.candidates(self, dampings: [F64]?) -> List<F64> fails Problem {
@@ -278,6 +309,17 @@ fn Instrument.try_dampings(self, measurements: [F64], dampings: [F64]) -> List<T
   }
 
   trials
+}
+
+fn Instrument.choose(self, measurements: [F64], noise: F64?, dampings: [F64]) -> Outcome
+    fails Problem {
+  proved require dampings.size >= 1 and every damping in dampings { damping.is_finite() }
+
+  trials = @try_dampings(measurements, dampings)
+  match noise {
+    some(level) => @choose_by_residual(measurements, trials, level)
+    none => @choose_by_validation(measurements, trials)
+  }
 }
 
 fn Instrument.choose_by_residual(

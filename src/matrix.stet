@@ -40,6 +40,9 @@ pub fn Matrix.new(take rows: List<List<F64>>) -> Matrix fails Problem {
 
 pub fn Matrix.height(self) -> Size { @rows.size }
 
+// Counts the rows that aren't all zeros, whose measurements can't be masked.
+pub fn Matrix.weighted_height(self) -> Size { @is_blank.count(is_blank => not is_blank) }
+
 pub fn Matrix.times(self, signal: [F64]) -> List<F64> {
   require signal.size == @width
 

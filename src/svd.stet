@@ -13,7 +13,8 @@ pub spec fn is_strongest_first(modes: [Mode]) -> Bool {
 
 // Returns as many modes as the matrix has rows or columns, whichever is fewer, with the largest
 // singular value first. One that can't be told from rounding error is returned as exactly 0, and
-// one that's too large for a float as infinity.
+// one that's too large for a float as infinity. Rows of zeros may turn out to be masked, so they
+// don't count toward that error here, and `rank` allows for those that aren't.
 pub fn decompose(matrix: Matrix) -> List<Mode> {
   claim result.size == min(matrix.height(), matrix.width)
   claim if every mode in result { mode.singular_value.is_finite() } { is_strongest_first(result) }
@@ -29,18 +30,34 @@ pub fn decompose(matrix: Matrix) -> List<Mode> {
   var form = bidiagonal.reduce(columns, long_side)
   diagonalize(edit form)
 
-  rounding_error = F64.epsilon() * F64(long_side) * vector.peak(form.diagonal)
+  cutoff = rounding_error(vector.peak(form.diagonal), matrix.weighted_height(), matrix.width)
   modes = List.filled_by(form.diagonal.size, i => {
     value = form.diagonal[i]
     left = form.left[i].map(x => if value < 0.0 { -x } else { x })
     Mode {
-      singular_value: if value.abs() > rounding_error { value.abs().ldexp(exponent) } else { 0.0 },
+      singular_value: if value.abs() > cutoff { value.abs().ldexp(exponent) } else { 0.0 },
       pattern: if is_wide { left } else { form.right[i] },
       response: if is_wide { form.right[i] } else { left },
     }
   })
 
   strongest_first(modes)
+}
+
+fn rounding_error(largest: F64, height: Size, width: Size) -> F64 {
+  F64.epsilon() * F64(max(height, width)) * largest.abs()
+}
+
+// Returns how many of the matrix's modes can be told from rounding error, if this many of its
+// measurements aren't masked. Only dark readings raise the cutoff that `decompose` applied.
+pub fn rank(matrix: Matrix, modes: [Mode], unmasked_count: Size) -> Size {
+  cutoff = if unmasked_count > matrix.weighted_height() {
+    rounding_error(modes[0].singular_value, unmasked_count, matrix.width)
+  } else {
+    0.0
+  }
+
+  modes.find_where(mode => mode.singular_value <= cutoff) else modes.size
 }
 
 fn strongest_first(take modes: List<Mode>) -> List<Mode> {

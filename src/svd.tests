@@ -71,8 +71,10 @@ test "a singular value is 0 up to the cutoff, and kept just above it" {
   // A diagonal matrix is decomposed with no rounding.
   var rows = List.filled(height, List.filled(width, 0.0))
   (rows[0][0], rows[1][1]) = each((largest, faint), (faint, largest))
-  modes = decompose(Matrix.new(rows))
-  expect modes[0].singular_value == largest.abs() and modes[1].singular_value == expected
+  matrix = Matrix.new(rows)
+  modes = decompose(matrix)
+  expect modes[0].singular_value == largest.abs()
+  expect (if rank(matrix, modes, height) == 2 { modes[1].singular_value } else { 0.0 }) == expected
 }
 
 test "a rotation made from subnormal numbers doesn't stretch" {

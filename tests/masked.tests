@@ -233,3 +233,16 @@ test "the cutoff for a singular value counts dark readings, and not masked ones"
   is_weighed = faint > (1.0).ldexp(-52) * F64(max(width + 1, rows.size))
   expect instrument.blur_weights(1, 0.0)[1] == if is_weighed { 1.0 } else { 0.0 }
 }
+
+test "masking doesn't turn rounding error into a component" (
+  height: Side,
+  width: Side,
+  blanks: Side,
+  seed: u16,
+) {
+  (rows, measurements) =
+    with_blanks(sample_rows(:rank_one, height, width, 0), model.noise(height, seed), blanks, seed)
+
+  found = Instrument.from_matrix(rows).recover(measurements, 0.0, [0.0]).best_effort()
+  expect found.components.count(component => component.singular_value > 0.0) == 1
+}
