@@ -106,3 +106,13 @@ test "a long kernel is undone with any edges, in time that grows with its length
   outcome = instrument.recover(instrument.measure(truth), 1e-9, [1.0, 0.0])
   expect outcome is :recovered(found) and model.distance(found.signal, truth) < 1e-9
 }
+
+fn refusal(kernel: [F64], size: Int, edges: Edges) -> Text {
+  _ = Instrument.from_kernel(kernel, size, edges) catch problem { return "{problem}" }
+  "none"
+}
+
+test "a signal that would take 34 GB is refused, with the entries needed and the limit" {
+  text = refusal([0.25, 0.5, 0.25], 65_536, :zero)
+  expect text.contains("4294967296") and text.contains("25000000")
+}
