@@ -4,6 +4,7 @@ pub module
 
 part rules
 
+import cost
 import ./src/choice
 import ./src/components
 import ./src/damping { ladder }
@@ -18,6 +19,7 @@ import ./src/validation { Evidence }
 pub type Problem = problem.Problem
 pub type Input = problem.Input
 pub type Sizes = problem.Sizes
+pub type Entries = problem.Entries
 pub type Edges = kernels.Edges
 pub type Trial = choice.Trial
 pub type Validation = validation.Validation
@@ -86,15 +88,26 @@ pub fn Instrument.from_matrix(take rows: List<List<F64>>) -> Instrument fails Pr
 // The kernel is what a single point of height 1 is smeared into, and it's used without being
 // normalized. The point itself is at kernel[(kernel.size - 1) / 2], which is the middle, or just
 // before it if the size is even.
-pub fn Instrument.from_kernel(kernel: [F64], signal_size: Int, edges: Edges) -> Instrument
-    fails Problem {
-  claim if kernel.size >= 1 and kernel.all(x => x.is_finite()) and 1 <= signal_size <= 1 << 24 {
-    succeeds or fails :overflow
-  } else {
-    fails
+pub fn Instrument.from_kernel(
+  kernel: [F64],
+  signal_size: Int,
+  edges: Edges,
+  max_entries: Int = 25_000_000,
+) -> Instrument fails Problem {
+  spec is_valid = kernels.is_valid(kernel, signal_size)
+  spec needed = kernels.entries(kernel, signal_size, edges)
+  claim if is_valid and needed <= max_entries { succeeds or fails :overflow } else { fails }
+  claim (fails :too_many_entries(_)) == (is_valid and needed > max_entries)
+  claim if fails :too_many_entries(entries) {
+    entries.needed == needed and entries.limit == max_entries
   }
 
-  Instrument.new(kernels.to_matrix(kernel, signal_size, edges))
+  claim if needed > max_entries { cost.memory() == 0 }
+
+  // What's held to the limit is the size of the matrix that's really made.
+  claim if succeeds { result.matrix.rows.size * result.matrix.width == needed }
+
+  Instrument.new(kernels.to_matrix(kernel, signal_size, edges, max_entries))
 }
 
 pub fn Instrument.signal_size(self) -> Size { @matrix.width }

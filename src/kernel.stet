@@ -34,11 +34,24 @@ fn point_at(position: Int, size: Size, edges: Edges) -> Int? {
 // A matrix for this many points would take two petabytes.
 const max_points = 1 << 24
 
-pub fn to_matrix(kernel: [F64], signal_size: Int, edges: Edges) -> Matrix fails Problem {
-  claim if kernel.size >= 1 and kernel.all(x => x.is_finite()) and 1 <= signal_size <= max_points {
+pub spec fn is_valid(kernel: [F64], signal_size: Int) -> Bool {
+  kernel.size >= 1
+    and (every weight in kernel { weight.is_finite() })
+    and 1 <= signal_size <= 1 << 24
+}
+
+pub spec fn entries(kernel: [F64], signal_size: Int, edges: Edges) -> Int {
+  (signal_size + if edges == :full { kernel.size - 1 } else { 0 }) * signal_size
+}
+
+pub fn to_matrix(kernel: [F64], signal_size: Int, edges: Edges, max_entries: Int) -> Matrix
+    fails Problem {
+  claim if not is_valid(kernel, signal_size) {
+    fails
+  } else if entries(kernel, signal_size, edges) <= max_entries {
     succeeds or fails :overflow
   } else {
-    fails
+    fails :too_many_entries(_)
   }
 
   if kernel.is_empty() { fail :empty(:kernel) }

@@ -16,8 +16,12 @@ pub type Problem =
   | no_such_point(Int)
   | overflow
   | too_many_points(Int)
+  | too_many_entries(Entries)
 
 pub data Sizes { expected: Int, given: Int }
+
+// A matrix's entries are its measurements times its points.
+pub data Entries { needed: Int, limit: Int }
 
 Problem is Shown {
   fn text(self) -> Text {
@@ -34,6 +38,8 @@ Problem is Shown {
       :no_such_point(point) => "the signal has no point {point}"
       :overflow => "a result is too large for a float, so try other units"
       :too_many_points(size) => "no memory could hold the matrix for a signal of {size} points"
+      :too_many_entries(entries) =>
+        "the matrix needs {entries.needed} entries, and max_entries is {entries.limit}"
     }
   }
 }
