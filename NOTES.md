@@ -8,7 +8,6 @@
 - **Is a repeated measurement a copy, or a second reading?** Two equal rows with equal measurements count as two readings that agree, since rounded readings often do. If one is a copy, cross-validation can see no noise, and return a signal that's all noise with narrow bands. Counting them once would prevent that, but would overstate the noise in rounded readings.
 - **Should one damping that overflows fail the call?** It does, even if that damping wouldn't have been chosen. It could be left out of the trials instead.
 - **What is "how widely a point is blurred"?** It's a count of the points that are mixed into it, and not a distance, since a matrix's columns needn't lie along a line. `blur_weights` shows which points they are.
-- **How large may a signal be?** The spec gives no limit, so `from_kernel` only refuses a size that no machine could hold, above 2^24 points. A smaller one can still run out of memory, which stops the caller's program: 100,000 points need 80 GB for the matrix alone. The alternative is a limit that the caller can raise.
 
 ## Rules that must always hold
 1. With a known noise level, the signal that I get explains my measurements to within that level, and no stronger damping that was tried does.
@@ -18,6 +17,7 @@
 5. With no noise level, the damping is the one that cross-validation scores best.
 6. Bad input is refused with a reason. I never get a NaN or an infinity as an answer.
 7. Masking a measurement gives me what deleting it and its row would, but for rounding, so long as one is left: the same outcome, damping, signal, residuals, noise, bands and blur.
+8. `from_kernel` never sets out to make a matrix above the limit, and never refuses one within it for being above it.
 
 ## Other rules
 - There are as many components as measurements or points, whichever is fewer, and masked measurements count for that. With fewer measurements, the detail that's never measured isn't a component, and shows in the widths.
@@ -29,4 +29,5 @@
 - A measurement is masked only if it and its whole row are exactly 0, so a dark reading (a row of zeros) that isn't 0 counts. If all are masked, the signal and the residual are 0, and the outcome is recovered with a noise level and undecided without one.
 - Only a damping of 0 can lack a score, which it does if it would fit any measurements exactly.
 - The bands of an unexplained outcome assume the noise that would leave its residual, since the data contradict the level that was given. That's from 1 to √m times the residual, for m measurements that aren't masked, so a fit that's all but exact still has narrow bands.
+- `from_kernel` refuses a kernel that's empty or not finite, and a size below 1 or above 2^24, for that reason whatever the limit. Otherwise a limit below 1 refuses every matrix as too large.
 - A kernel isn't normalized, and one of even size is centered just before its middle.

@@ -27,6 +27,7 @@ demo/main.stet is a longer program, which separates two spectral lines and plots
 |-|-|
 | `Instrument.from_matrix(rows)` | Describes the smear by a row of weights for each measurement. It needn't be square. |
 | `Instrument.from_kernel(kernel, signal_size, edges)` | Describes it by what one point is smeared into. `edges` is `:zero`, `:repeat`, `:mirror`, `:wrap` or `:full` (src/kernel.stet draws them). |
+| `Instrument.from_kernel(…, max_entries: 100_000_000)` | Raises or lowers the limit on the kernel's matrix, which is 25,000,000 entries. |
 | `recover(measurements, noise: level)` | Uses the strongest damping whose residual stays within the level. If none does, the outcome is `:unexplained`. |
 | `recover(measurements)` | Uses the damping that cross-validation scores best, and estimates the noise. If that predicts the measurements no better than zeros do, the outcome is `:undecided`. |
 | `recover(…, dampings: [0.1, 0.01])` | Tries your dampings, in place of the 182 that run from dropping everything to damping nothing. |
@@ -52,6 +53,7 @@ Bad input fails with a `Problem` that says what's wrong. Each outcome holds a `R
 - **Give the noise level if you know it.** Cross-validation sometimes takes noise for signal, and then the outcome is still `:recovered`, with bands that are too narrow. For the kernel above, its noise estimate was under a quarter of the truth in up to 10% of runs on a smooth signal of 40 points, and in about 3% on 200 or 1,000. On a spiky signal with little noise, it was up to 20%.
 - **Don't copy or interpolate measurements** to fill a gap, but mask it. The bands and cross-validation assume independent errors. Without a noise level, one copy of a measurement and its row can pass for proof that there's no noise, and ruin the signal.
 - **Making an instrument is the slow step,** so reuse it. It took 2 s for 1,000 points, 14 s for 2,000 and 3 minutes (and 600 MB) for 4,000. A recovery of 1,000 points then took 0.3 s. A kernel costs as much as a matrix, so this suits spectra and profiles, and not whole photographs.
+- **A kernel's matrix may have 25,000,000 entries,** counted as measurements times points. That's 5,000 points, or fewer with `:full` edges, whose extra measurements count. A larger one fails at once with `:too_many_entries`, which holds the entries `needed` and the `limit`. Raise it with `max_entries` only if you have the memory, since running out stops your program. `from_matrix` has no limit.
 
 ## What's proved
 These hold for every call that doesn't panic (rules.stet has the terms). They're about which numbers are compared and returned. The arithmetic that gives those numbers is only tested.

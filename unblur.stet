@@ -88,6 +88,9 @@ pub fn Instrument.from_matrix(take rows: List<List<F64>>) -> Instrument fails Pr
 // The kernel is what a single point of height 1 is smeared into, and it's used without being
 // normalized. The point itself is at kernel[(kernel.size - 1) / 2], which is the middle, or just
 // before it if the size is even.
+//
+// The kernel becomes a matrix, with an entry for each measurement and point. Running out of memory
+// would stop the caller's program, so one with more than `max_entries` is refused.
 pub fn Instrument.from_kernel(
   kernel: [F64],
   signal_size: Int,

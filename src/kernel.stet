@@ -1,7 +1,7 @@
 // Turns a kernel, which smears every point alike, into a matrix.
 
 import ./matrix { Matrix }
-import ./problem { Problem, check_no_overflow, check_numbers }
+import ./problem { Entries, Problem, check_no_overflow, check_numbers }
 
 // What lies past the ends of the signal. The pictures are of a signal `a b c`.
 pub type Edges =
@@ -60,6 +60,11 @@ pub fn to_matrix(kernel: [F64], signal_size: Int, edges: Edges, max_entries: Int
   check_numbers(:kernel, kernel, kernel.size)
 
   height = if edges == :full { signal_size + kernel.size - 1 } else { signal_size }
+  needed = height * signal_size
+  if needed > max_entries {
+    fail :too_many_entries(Entries { needed, limit: max_entries })
+  }
+
   center = if edges == :full { 0 } else { (kernel.size - 1) / 2 }
   var rows = List<List<F64>>()
   for measurement in 0..height {

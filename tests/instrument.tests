@@ -1,4 +1,4 @@
-import unblur { Instrument, Problem, Sizes }
+import unblur { Entries, Instrument, Problem, Sizes }
 
 test "each row of a matrix gives one measurement" {
   instrument = Instrument.from_matrix([[1.0, 2.0], [0.0, -1.0], [0.5, 0.5]])
@@ -37,4 +37,5 @@ test sentence {
   :no_such_point(7)             => "the signal has no point 7"
   :overflow                     => "a result is too large for a float, so try other units"
   :too_many_points(20_000_000)  => "no memory could hold the matrix for a signal of 20000000 points"
+  :too_many_entries(Entries { needed: 15, limit: 14 }) => "the matrix needs 15 entries, and max_entries is 14"
 }

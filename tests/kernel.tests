@@ -1,4 +1,4 @@
-import unblur { Edges, Instrument }
+import unblur { Edges, Entries, Instrument }
 import ../src/helpers { Side }
 import ./model
 
@@ -115,4 +115,44 @@ fn refusal(kernel: [F64], size: Int, edges: Edges) -> Text {
 test "a signal that would take 34 GB is refused, with the entries needed and the limit" {
   text = refusal([0.25, 0.5, 0.25], 65_536, :zero)
   expect text.contains("4294967296") and text.contains("25000000")
+}
+
+test "with no limit given, a matrix may have 25,000,000 entries" {
+  short: List<F64> = [0.25, 0.5, 0.25]
+  (kernel, size, edges, needed) = each(
+    (short, 65_536, Edges.zero, 4_294_967_296),
+    (short, 5_001, Edges.zero, 25_010_001),
+    (List.filled(200_000, 1.0), 200, Edges.full, 40_039_800),
+    (short, 1 << 24, Edges.wrap, 1 << 48),
+  )
+
+  expect Instrument.from_kernel(kernel, size, edges) fails :too_many_entries(entries)
+    and entries == Entries { needed, limit: 25_000_000 }
+}
+
+// These would take minutes to decompose, so their first row overflows.
+test "a matrix at the default limit, or within a higher one, is begun" {
+  kernel = List.filled(3, 1e308)
+  expect Instrument.from_kernel(kernel, 5_000, :repeat) fails :overflow
+  expect Instrument.from_kernel(kernel, 5_001, :repeat, max_entries: 25_010_001) fails :overflow
+}
+
+test "exactly the limit is accepted, and the extra measurements of :full edges count" {
+  kernel = [0.25, 0.5, 0.25]
+  (edges, needed) = each((Edges.full, 15), (Edges.zero, 9))
+  expect Instrument.from_kernel(kernel, 3, edges, needed).measurement_count() == needed / 3
+
+  limit = each(needed - 1, 0, -1, Int.min_value())
+  expect Instrument.from_kernel(kernel, 3, edges, limit) fails :too_many_entries(entries)
+    and entries == Entries { needed, limit }
+}
+
+test "a bad kernel or size is refused for that, whatever the limit" {
+  expect Instrument.from_kernel([1.0, F64.nan()], 65_536, :zero) fails :not_finite(:kernel, 1)
+
+  limit = each(-1, 0, 1, Int.max_value())
+  expect Instrument.from_kernel([1.0, F64.nan()], 3, :zero, limit) fails :not_finite(:kernel, 1)
+  expect Instrument.from_kernel([], 3, :zero, limit) fails :empty(:kernel)
+  expect Instrument.from_kernel([1.0], 0, :zero, limit) fails :empty(:signal)
+  expect Instrument.from_kernel([1.0], (1 << 24) + 1, :zero, limit) fails :too_many_points(_)
 }
