@@ -312,11 +312,12 @@ fn Instrument.try_dampings(self, measurements: [F64], dampings: [F64]) -> List<T
   }
 
   evidence = Evidence.new(@matrix, @modes, measurements)
+  unmasked = @matrix.unmasked(measurements)
   var trials = List<Trial>()
   for damping in dampings {
     // The modes would give the residual more cheaply, but only as it would be without rounding.
     // Weak damping magnifies that until the signal misses by far more.
-    residual = @matrix.residual(@signal_for(measurements, damping), measurements)
+    residual = @matrix.residual_at(unmasked, @signal_for(measurements, damping), measurements)
     if not residual.is_finite() { fail :overflow }
 
     judged = evidence.validate(damping)

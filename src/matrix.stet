@@ -8,7 +8,7 @@ import ./vector
 pub type Matrix {
   pub readonly rows: List<List<F64>>,
   pub readonly width: Size,
-  // Whether each row is all zeros, which is kept because every residual needs it.
+  // Whether each row is all zeros, which is kept because every recovery needs it.
   is_blank: List<Bool>,
 } where rows.size >= 1 and width >= 1 and every row in rows { row.size == width }
   claim @is_blank.size == @rows.size
@@ -74,12 +74,15 @@ pub fn Matrix.unmasked(self, measurements: [F64]) -> List<Int> {
   if kept.is_empty() { List.filled_by(@height(), at => at) } else { kept }
 }
 
-// Returns the root mean square by which the signal misses the measurements that aren't masked.
-pub fn Matrix.residual(self, signal: [F64], measurements: [F64]) -> F64 {
+// The root mean square by which the signal misses the measurements that aren't masked.
+pub spec fn Matrix.residual(self, signal: [F64], measurements: [F64]) -> F64 {
+  @residual_at(@unmasked(measurements), signal, measurements)
+}
+
+pub fn Matrix.residual_at(self, positions: [Int], signal: [F64], measurements: [F64]) -> F64 {
   require signal.size == @width, measurements.size == @height()
 
-  misses = @unmasked(measurements).map(at => math.dot(@rows[at], signal) - measurements[at])
-  vector.root_mean_square(misses)
+  vector.root_mean_square(positions.map(at => math.dot(@rows[at], signal) - measurements[at]))
 }
 
 // Returns the root mean square of the measurements that aren't masked.
