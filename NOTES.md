@@ -1,14 +1,5 @@
 # Notes
 
-## Open questions about the spec
-- **What is "the noise level"?** It's taken to be the root mean square of the errors in the measurements, in their own unit, and the same for all of them. A residual is a root mean square too, and the two are compared with no hidden margin.
-- **When is a component kept, damped or dropped?** Damping is gradual, so the words need cutoffs. A component is kept if at least 99% of it comes through, and dropped if at most 1% does.
-- **What comes back when no candidate explains the data?** The closest fit that was tried, inside an outcome of its own, so that a caller can't take it for a success.
-- **Which cross-validation?** The generalized kind, with each score raised by about two of its standard errors. On 40 heavily blurred points, the plain score picked a signal that was all noise in about one run in five, and this one in about one in twenty. It costs some sharpness when a mild blur hides a spiky signal with almost no noise. Should it be more cautious still? Multiplying each score by exp(2 / its degrees of freedom) cut the runs with a far too low noise estimate from 10% to 2% on 40 mildly blurred points, and from 3% to 0.4% on 200. But it left most runs on 8 points undecided with `:zero` edges, and made one spiky signal's error 60 times larger.
-- **Is a repeated measurement a copy, or a second reading?** Two equal rows with equal measurements count as two readings that agree, since rounded readings often do. If one is a copy, cross-validation can see no noise, and return a signal that's all noise with narrow bands. Counting them once would prevent that, but would overstate the noise in rounded readings.
-- **Should one damping that overflows fail the call?** It does, even if that damping wouldn't have been chosen. It could be left out of the trials instead.
-- **What is "how widely a point is blurred"?** It's a count of the points that are mixed into it, and not a distance, since a matrix's columns needn't lie along a line. `blur_weights` shows which points they are.
-
 ## Rules that must always hold
 1. With a known noise level, the signal that I get explains my measurements to within that level, and no stronger damping that was tried does.
 2. If no damping that was tried explains my measurements that closely, I'm told so, and only then.
@@ -20,6 +11,11 @@
 8. `from_kernel` never sets out to make a matrix above the limit, and never refuses one within it for being above it.
 
 ## Other rules
+- The noise level is in the measurements' own unit, and is the same for all that aren't masked. It's compared with a residual, which is a root mean square too, with no hidden margin.
+- Cross-validation is the generalized kind, with each score raised by about two of its standard errors, and no more.
+- Equal rows with equal measurements are separate readings, since the input can't tell them from copies.
+- One damping that overflows fails the call, even if it wouldn't have been chosen.
+- A width counts the points that are mixed in. It isn't a distance, since a matrix's columns needn't lie along a line.
 - There are as many components as measurements or points, whichever is fewer, and masked measurements count for that. With fewer measurements, the detail that's never measured isn't a component, and shows in the widths.
 - A singular value counts as 0 if it's at most 2.2e-16 times the largest, times the number of points or of unmasked measurements, whichever is more. Its component is dropped whatever the damping. `blur_weights` isn't given the measurements, so it counts every row for that.
 - A point has no width if its own share is at most 2.2e-16. Any other has one from 1 to the size of the signal.
