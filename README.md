@@ -54,6 +54,7 @@ Bad input fails with a `Problem` that says what's wrong. Each outcome holds a `R
 - **Don't copy or interpolate measurements** to fill a gap, but mask it. The bands and cross-validation assume independent errors. Without a noise level, one copy of a measurement and its row can pass for proof that there's no noise, and ruin the signal.
 - **Making an instrument is the slow step,** so reuse it. It took 2 s for 1,000 points, 14 s for 2,000 and 3 minutes (and 600 MB) for 4,000. A recovery of 1,000 points then took 0.3 s. A kernel costs as much as a matrix, so this suits spectra and profiles, and not whole photographs.
 - **A kernel's matrix may have 25,000,000 entries,** counted as measurements times points. That's 5,000 points, or fewer with `:full` edges, whose extra measurements count. A larger one fails at once with `:too_many_entries`, which holds the entries `needed` and the `limit`. Raise it with `max_entries` only if you have the memory, since running out stops your program. `from_matrix` has no limit.
+- **At that limit,** 5,000 points took 9 minutes and 1.0 GB to make, and 18 s to recover (slow/limit.stet). The other extreme, 25,000,000 weights on one point, took 4 s to make, and 2.8 GB with a recovery. Twice the points take four times the memory, and at least eight times as long.
 
 ## What's proved
 These hold for every call that doesn't panic (rules.stet has the terms). They're about which numbers are compared and returned. The arithmetic that gives those numbers is only tested.
@@ -62,16 +63,18 @@ These hold for every call that doesn't panic (rules.stet has the terms). They're
 - **What's tried:** if you give the dampings, exactly those, and otherwise the whole default list, which ends in 0. Each residual and score is worked out for its own damping, and the residual that's reported is from the signal that you get.
 - **Bands and blur** are worked out for the damping that was chosen, one of each for each point. The bands assume the level that you gave, or the chosen damping's estimate if you gave none. If the outcome is unexplained, they assume an estimate that's at least the residual. A width is clamped to between 1 and the size of the signal, and is missing exactly when the point's own share is at most 2.2e-16.
 - **Every component** of the decomposition is listed once, in order of falling singular value. Its share is from 0 to 1, and its fate matches its share at the chosen damping. One whose singular value is 0 is dropped.
-- **Bad input is refused** by `from_matrix`, `from_kernel`, `measure`, `recover` and `blur_weights`, and the reason that `recover` gives for bad input is a true one. Good input can only fail with `:overflow`, or with `:noise_needed` if there's no noise level. When those two happen is only tested.
+- **Which measurements count:** those that aren't masked, or all of them if every one is. Each residual, and the limit on an unexplained outcome's estimate, is worked out from that list.
+- **The limit on a kernel's matrix:** `from_kernel` fails with `:too_many_entries` exactly when the kernel and size are good and the matrix would be above `max_entries`. The refusal holds the right two numbers, and no memory is allocated before it, going by Stet's model of memory. That the default is 25,000,000 is only tested.
+- **Bad input is refused** by `from_matrix`, `from_kernel`, `measure`, `recover` and `blur_weights`, and the reason that `recover` gives for bad input is a true one. Good input within that limit can only fail with `:overflow`, or with `:noise_needed` if there's no noise level. When those two happen is only tested.
 
 ## What's checked on every call
 - No number in a `Recovery`, or from `measure`, is a NaN or an infinity. It's proved that none gets past the checks. They fail with `:overflow`, except for the one on the blur, which only a bug could fail, and which panics.
 - The decomposition converges, and indexes are in range. A failure there would be a bug, and panics.
 
 ## What's only tested
-- **The decomposition** has to give back generated matrices, and the cutoff for a singular value of 0 is tested to the last bit.
+- **The decomposition** has to give back generated matrices, and the cutoff for a singular value of 0 is tested to the last bit, with masked measurements and without.
 - **Signals, residuals, shares, scores, noise estimates, bands and blur** are compared with a closed form, for a kernel that wraps around, at dampings from the strongest to the weakest. All but the shares are also compared with plain versions that use no singular values, on generated matrices at moderate dampings. Simulated noise has to stay inside the bands 95% of the time. With more measurements than points, an unexplained outcome's estimate has to give the true variance on average.
-- **Masked measurements** are found, and change no score, noise estimate or verdict of cross-validation.
+- **Masking a measurement** gives the outcome, damping, signal, residuals, scores, noise, bands and blur that deleting it would, on generated matrices. Where dampings tie but for rounding, as closest fits often do, the two may pick different ones.
 - **Kernels** are compared with a plain convolution, for each kind of edge.
 - **The default dampings'** number and spacing, and which dampings have a score.
 - **The other calls:** the reasons that they give for a refusal, and that `pattern` and `blur_weights` return finite numbers.
