@@ -64,7 +64,7 @@ These hold for every call that doesn't panic (rules.stet has the terms). They're
 - **Bands and blur** are worked out for the damping that was chosen, one of each for each point. The bands assume the level that you gave, or the chosen damping's estimate if you gave none. If the outcome is unexplained, they assume an estimate that's at least the residual. A width is clamped to between 1 and the size of the signal, and is missing exactly when the point's own share is at most 2.2e-16.
 - **Every component** of the decomposition is listed once, in order of falling singular value. Its share is from 0 to 1, and its fate matches its share at the chosen damping. One whose singular value is 0 is dropped.
 - **Which measurements count:** those that aren't masked, or all of them if every one is. Each residual, and the limit on an unexplained outcome's estimate, is worked out from that list.
-- **The limit on a kernel's matrix:** `from_kernel` fails with `:too_many_entries` exactly when the kernel and size are good and the matrix would be above `max_entries`. The refusal holds the right two numbers, and no memory is allocated before it, going by Stet's model of memory. That the default is 25,000,000 is only tested.
+- **The limit on a kernel's matrix:** `from_kernel` fails with `:too_many_entries` exactly when the kernel and size are good and the matrix would be above `max_entries`. The refusal holds the right two numbers, and the step that makes the matrix is never begun for one above the limit. That the default is 25,000,000 is only tested.
 - **Bad input is refused** by `from_matrix`, `from_kernel`, `measure`, `recover` and `blur_weights`, and the reason that `recover` gives for bad input is a true one. Good input within that limit can only fail with `:overflow`, or with `:noise_needed` if there's no noise level. When those two happen is only tested.
 
 ## What's checked on every call

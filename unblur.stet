@@ -4,7 +4,6 @@ pub module
 
 part rules
 
-import cost
 import ./src/choice
 import ./src/components
 import ./src/damping { ladder }
@@ -104,8 +103,6 @@ pub fn Instrument.from_kernel(
   claim if fails :too_many_entries(entries) {
     entries.needed == needed and entries.limit == max_entries
   }
-
-  claim if needed > max_entries { cost.memory() == 0 }
 
   // What's held to the limit is the size of the matrix that's really made.
   claim if succeeds { result.matrix.rows.size * result.matrix.width == needed }

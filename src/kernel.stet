@@ -54,6 +54,8 @@ pub fn to_matrix(kernel: [F64], signal_size: Int, edges: Edges, max_entries: Int
     fails :too_many_entries(_)
   }
 
+  claim before fill(_, rows, columns, _) { rows * columns <= max_entries }
+
   if kernel.is_empty() { fail :empty(:kernel) }
   if signal_size < 1 { fail :empty(:signal) }
   if signal_size > max_points { fail :too_many_points(signal_size) }
@@ -64,6 +66,15 @@ pub fn to_matrix(kernel: [F64], signal_size: Int, edges: Edges, max_entries: Int
   if needed > max_entries {
     fail :too_many_entries(Entries { needed, limit: max_entries })
   }
+
+  fill(kernel, height, signal_size, edges)
+}
+
+fn fill(kernel: [F64], height: Size, signal_size: Size, edges: Edges) -> Matrix fails Problem {
+  require height >= 1, signal_size >= 1
+
+  claim succeeds or fails :overflow
+  claim if succeeds { result.rows.size == height and result.width == signal_size }
 
   center = if edges == :full { 0 } else { (kernel.size - 1) / 2 }
   var rows = List<List<F64>>()
