@@ -54,7 +54,7 @@ Bad input fails with a `Problem` that says what's wrong. Each outcome holds a `R
 - **Don't copy or interpolate measurements** to fill a gap, but mask it. The bands and cross-validation assume independent errors. Without a noise level, one copy of a measurement and its row can pass for proof that there's no noise, and ruin the signal.
 - **Making an instrument is the slow step,** so reuse it. It took 2 s for 1,000 points, 14 s for 2,000 and 3 minutes (and 600 MB) for 4,000. A recovery of 1,000 points then took 0.3 s. A kernel costs as much as a matrix, so this suits spectra and profiles, and not whole photographs.
 - **A kernel's matrix may have 25,000,000 entries,** counted as measurements times points. That's 5,000 points, or fewer with `:full` edges, whose extra measurements count. A larger one fails at once with `:too_many_entries`, which holds the entries `needed` and the `limit`. Raise it with `max_entries` only if you have the memory, since running out stops your program. `from_matrix` has no limit.
-- **At that limit,** 5,000 points took 9 minutes and 1.0 GB to make, and 18 s to recover (slow/limit.stet). The other extreme, 25,000,000 weights on one point, took 4 s to make, and 2.8 GB with a recovery. Twice the points take four times the memory, and at least eight times as long.
+- **At that limit,** 5,000 points took 6 to 9 minutes and 1.0 GB to make, and 12 to 18 s to recover (slow/limit.stet). The other extreme, 25,000,000 weights on one point, took 4 s to make, and 2.8 GB with a recovery. For twice the points, expect four times the memory, and eight times as long or more.
 
 ## What's proved
 These hold for every call that doesn't panic (rules.stet has the terms). They're about which numbers are compared and returned. The arithmetic that gives those numbers is only tested.
