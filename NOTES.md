@@ -1,6 +1,7 @@
 # Notes
 
 ## Rules that must always hold
+These hold whether size, slope or curvature is damped.
 1. With a known noise level, the signal that I get explains my measurements to within that level, and no stronger damping that was tried does.
 2. If no damping that was tried explains my measurements that closely, I'm told so, and only then.
 3. Every component is listed once, as kept, damped or dropped, and the word fits how much of it is in my signal.
@@ -9,6 +10,8 @@
 6. Bad input is refused with a reason. I never get a NaN or an infinity as an answer.
 7. Masking a measurement gives me what deleting it and its row would, but for rounding, so long as one is left: the same outcome, damping, signal, residuals, noise, bands and blur.
 8. `from_kernel` never sets out to make a matrix above the limit, and never refuses one within it for being above it.
+9. If I add a baseline's measurements to mine, I get the same signal plus that baseline. The outcome, damping, residuals, scores, noise, deviations and blur don't change, but for rounding.
+10. A call that doesn't choose what's damped damps size, and pays nothing for the other choices.
 
 ## Other rules
 - The noise level is in the measurements' own unit, and is the same for all that aren't masked. It's compared with a residual, which is a root mean square too, with no hidden margin.
@@ -17,13 +20,16 @@
 - One damping that overflows fails the call, even if it wouldn't have been chosen.
 - A width counts the points that are mixed in. It isn't a distance, since a matrix's columns needn't lie along a line.
 - There are as many components as measurements or points, whichever is fewer, and masked measurements count for that. With fewer measurements, the detail that's never measured isn't a component, and shows in the widths.
-- A singular value counts as 0 if it's at most 2.2e-16 times the largest, times the number of points or of unmasked measurements, whichever is more. Its component is dropped whatever the damping. `blur_weights` isn't given the measurements, so it counts every row for that.
+- A singular value counts as 0 if it's at most 2.2e-16 times the largest (baselines aside, for both), times the number of points or of unmasked measurements, whichever is more. Its component is dropped whatever the damping. `blur_weights` isn't given the measurements, so it counts every row for that.
+- With slope or curvature there's a second cutoff, which is set when the instrument is made. A unit pattern is measured as all zeros, but for rounding, if the length of its measurements is at most 8.9e-16 times the matrix's scale, times the number of points or of rows that aren't all zeros, whichever is more. If it's a baseline, the instrument is refused. Otherwise its singular value counts as 0.
+- That scale is the square root of the largest row sum times the largest column sum, of the entries' magnitudes. With `:repeat`, `:mirror` or `:wrap` edges it's at least the sum of the kernel's magnitudes, since its weights can cancel within one entry.
+- Slope and curvature go round the ends only for a kernel with `:wrap` edges, and never for a matrix. A signal of one point has one baseline, even for curvature.
 - A point has no width if its own share is at most 2.2e-16. Any other has one from 1 to the size of the signal.
 - A residual that equals the noise level is within it. Rounding counts toward a residual, so a level of 0 is accepted, but is usually unexplained.
 - If scores or closest fits tie, the damping that was tried first wins. The default ones are tried strongest first.
 - Default dampings that no float can hold are left out, so a matrix near the ends of the floats' range gets fewer than 182, and one of all zeros gets only 0.
-- A measurement is masked only if it and its whole row are exactly 0, so a dark reading (a row of zeros) that isn't 0 counts. If all are masked, the signal and the residual are 0, and the outcome is recovered with a noise level and undecided without one.
-- Only a damping of 0 can lack a score, which it does if it would fit any measurements exactly.
+- A measurement is masked only if it and its whole row are exactly 0, so a dark reading (a row of zeros) that isn't 0 counts. If all are masked, which only an instrument that damps size allows, the signal and the residual are 0, and the outcome is recovered with a noise level and undecided without one.
+- A damping lacks a score if it would fit any measurements exactly. That's every damping if there are only as many unmasked measurements as baselines, and otherwise can only be 0.
 - The bands of an unexplained outcome assume the noise that would leave its residual, since the data contradict the level that was given. That's from 1 to √m times the residual, for m measurements that aren't masked, so a fit that's all but exact still has narrow bands.
 - `from_kernel` refuses a kernel that's empty or not finite, and a size below 1 or above 2^24, for that reason whatever the limit. Otherwise a limit below 1 refuses every matrix as too large.
 - A kernel isn't normalized, and one of even size is centered just before its middle.
