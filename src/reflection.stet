@@ -48,3 +48,34 @@ pub fn Reflection.apply_to_rows(self, edit columns: [List<F64>], first_row: Size
     vector.add_scaled(edit columns[i][first_row..], -2.0 * weight, along)
   }
 }
+
+// Orthonormal axes, the first few of which span some given vectors.
+pub type Frame { reflections: List<Reflection> }
+
+// Returns a frame for the vectors, and their coordinates in it. The first vector has only one, the
+// second has two, and so on, since the rest are 0. There can't be more vectors than items in each.
+pub fn Frame.spanning(take vectors: List<List<F64>>) -> (Frame, List<List<F64>>) {
+  var reflections = List<Reflection>(), coordinates = List<List<F64>>()
+  for step in 0..vectors.size {
+    (reflection, last) = onto_first_axis(vectors[step][step..])
+    for edit later in vectors[step + 1..] { reflection.apply(edit later) }
+    reflections.push(reflection)
+    coordinates.push(vectors[step][..step] + [last])
+  }
+
+  (Frame { reflections }, coordinates)
+}
+
+// Returns a vector's coordinates on the other axes, which are at right angles to the given vectors.
+pub fn Frame.to_complement(self, take xs: List<F64>) -> List<F64> {
+  for reflection in @reflections { reflection.apply(edit xs) }
+  xs.remove_range(0, @reflections.size)
+  xs
+}
+
+// Returns the vector that has these coordinates on those axes, and nothing of the given vectors.
+pub fn Frame.from_complement(self, coordinates: [F64]) -> List<F64> {
+  var xs = List.filled(@reflections.size, 0.0) + coordinates
+  for reflection in reverse @reflections { reflection.apply(edit xs) }
+  xs
+}
