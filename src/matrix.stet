@@ -43,6 +43,13 @@ pub fn Matrix.height(self) -> Size { @rows.size }
 // Counts the rows that aren't all zeros, whose measurements can't be masked.
 pub fn Matrix.weighted_height(self) -> Size { @is_blank.count(is_blank => not is_blank) }
 
+// Returns the rows over a power of two that brings the largest entry near 1, and its exponent.
+// That's exact, and keeps their squares in range.
+pub fn Matrix.scaled_rows(self) -> (List<List<F64>>, Int) {
+  (_, exponent) = vector.peak(@rows.map(row => vector.peak(row))).frexp()
+  (@rows.map(row => row.map(x => x.ldexp(-exponent))), exponent)
+}
+
 pub fn Matrix.times(self, signal: [F64]) -> List<F64> {
   require signal.size == @width
 

@@ -17,6 +17,7 @@ pub type Problem =
   | overflow
   | too_many_points(Int)
   | too_many_entries(Entries)
+  | unseen_baseline
 
 pub data Sizes { expected: Int, given: Int }
 
@@ -40,6 +41,7 @@ Problem is Shown {
       :too_many_points(size) => "no memory could hold the matrix for a signal of {size} points"
       :too_many_entries(entries) =>
         "the matrix needs {entries.needed} entries, and max_entries is {entries.limit}"
+      :unseen_baseline => "a baseline is measured as all zeros, so it can't be left undamped"
     }
   }
 }

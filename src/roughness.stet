@@ -17,10 +17,14 @@ pub fn Roughness.new(order: Int, wraps: Bool, size: Size) -> Roughness {
   Roughness { order: min(order, size), wraps, size }
 }
 
+pub fn Roughness.baseline_count(self) -> Size {
+  if @wraps { 1 } else { @order }
+}
+
 // Returns orthonormal signals that span those with no roughness.
 pub fn Roughness.baselines(self) -> List<List<F64>> {
   constant = unit(List.filled(@size, 1.0))
-  if @order == 1 or @wraps { return [constant] }
+  if @baseline_count() == 1 { return [constant] }
   [constant, unit(centered(List.filled_by(@size, i => F64(i))))]
 }
 

@@ -4,8 +4,17 @@ import ./bidiagonal { Bidiagonal }
 import ./matrix { Matrix }
 import ./vector
 
-// The matrix turns `pattern` into `singular_value` times `response`. Both are unit vectors.
-pub data Mode { singular_value: F64, pattern: List<F64>, response: List<F64> }
+// The matrix turns `stretch` times `pattern` into `singular_value` times `response`. The pattern
+// and the response are unit vectors. The defaults are for a plain decomposition, which damps size.
+pub data Mode {
+  singular_value: F64,
+  pattern: List<F64>,
+  response: List<F64>,
+  // A baseline has no roughness, so it's never damped.
+  is_baseline: Bool = false,
+  // This multiple of the pattern has a roughness of 1, unless it's a baseline.
+  stretch: F64 = 1.0,
+}
 
 pub spec fn is_strongest_first(modes: [Mode]) -> Bool {
   every i in 1..modes.size { modes[i - 1].singular_value >= modes[i].singular_value }
@@ -19,9 +28,7 @@ pub fn decompose(matrix: Matrix) -> List<Mode> {
   claim result.size == min(matrix.height(), matrix.width)
   claim if every mode in result { mode.singular_value.is_finite() } { is_strongest_first(result) }
 
-  // Scaling by a power of two is exact, and keeps the squares that follow in range.
-  (_, exponent) = vector.peak(matrix.rows.map(row => vector.peak(row))).frexp()
-  rows = matrix.rows.map(row => row.map(x => x.ldexp(-exponent)))
+  (rows, exponent) = matrix.scaled_rows()
 
   // A wide matrix is decomposed as its transpose, whose columns are its rows.
   is_wide = matrix.width > matrix.height()
@@ -44,7 +51,7 @@ pub fn decompose(matrix: Matrix) -> List<Mode> {
   strongest_first(modes)
 }
 
-fn rounding_error(largest: F64, height: Size, width: Size) -> F64 {
+pub fn rounding_error(largest: F64, height: Size, width: Size) -> F64 {
   F64.epsilon() * F64(max(height, width)) * largest.abs()
 }
 
@@ -60,7 +67,7 @@ pub fn rank(matrix: Matrix, modes: [Mode], unmasked_count: Size) -> Size {
   modes.find_where(mode => mode.singular_value <= cutoff) else modes.size
 }
 
-fn strongest_first(take modes: List<Mode>) -> List<Mode> {
+pub fn strongest_first(take modes: List<Mode>) -> List<Mode> {
   claim result.size == (old modes).size
   claim if every mode in result { mode.singular_value.is_finite() } { is_strongest_first(result) }
 

@@ -31,6 +31,15 @@ pub simd fn add_scaled(edit sum: [F64], factor: F64, xs: [F64]) {
   for i in 0..sum.size { sum[i] += factor * xs[i] }
 }
 
+// Returns the sum of the vectors, each times its weight.
+pub fn combine(weights: [F64], vectors: [List<F64>]) -> List<F64> {
+  require weights.size == vectors.size >= 1
+
+  var sum = List.filled(vectors[0].size, 0.0)
+  for i, xs in vectors { add_scaled(edit sum, weights[i], xs) }
+  sum
+}
+
 expect root_mean_square([]) == 0.0
 expect root_mean_square([1.0, -7.0]).is_near(5.0, 1e-14)
 expect root_mean_square([1e300, -7e300]).is_near(5e300, 1e286)

@@ -1,0 +1,113 @@
+// The generalized singular value decomposition of a matrix and a roughness, by Eldén's method. The
+// baselines are fitted first. What they leave of the measurements depends only on the signal's
+// steps, and damping the size of those damps its roughness. So a plain decomposition does the rest.
+
+import math
+import ./matrix { Matrix }
+import ./problem { Problem, check_no_overflow }
+import ./reflection { Frame }
+import ./roughness { Roughness }
+import ./svd { Mode }
+import ./vector
+
+// Returns as many modes as `svd.decompose` does, with the baselines first. Their responses are
+// orthonormal, but their patterns needn't be at right angles. If the entries are sums, then
+// `row_error` is how far rounding may have moved a row's total, which cancellation would hide.
+pub fn decompose(matrix: Matrix, roughness: Roughness, row_error: F64) -> List<Mode> fails Problem {
+  (rows, exponent) = matrix.scaled_rows()
+  scale = scale_of(rows)
+
+  // A matrix that overflows when size is damped is refused for that, and not for its baselines.
+  if not scale.ldexp(exponent).is_finite() {
+    check_no_overflow(svd.decompose(matrix).map(mode => mode.singular_value))
+  }
+
+  largest = max(scale, row_error.ldexp(-exponent) / F64.epsilon())
+  cutoff = roundings * svd.rounding_error(largest, matrix.weighted_height(), matrix.width)
+  baselines = baseline_modes(rows, roughness, cutoff)
+  seen = unscaled(baselines, exponent)
+  if seen.size != roughness.baseline_count() or seen.any(mode => mode.singular_value == 0.0) {
+    fail :unseen_baseline
+  }
+
+  if seen.size == min(matrix.height(), matrix.width) { return seen }
+  seen + unscaled(rough_modes(rows, roughness, baselines, cutoff), exponent)
+}
+
+// A mode goes through two decompositions, a projection and running sums, and each of them rounds.
+const roundings = 4.0
+
+// Returns a bound on the largest singular value, which is close for a kernel's matrix.
+fn scale_of(rows: [List<F64>]) -> F64 {
+  var largest_row_sum = 0.0, column_sums = List.filled(rows[0].size, 0.0)
+  for row in rows {
+    magnitudes = row.map(x => x.abs())
+    largest_row_sum = max(largest_row_sum, math.sum(magnitudes))
+    vector.add_scaled(edit column_sums, 1.0, magnitudes)
+  }
+
+  (largest_row_sum * vector.peak(column_sums)).sqrt()
+}
+
+// Returns the modes of the matrix on baselines alone.
+fn baseline_modes(rows: [List<F64>], roughness: Roughness, cutoff: F64) -> List<Mode> {
+  shapes = roughness.baselines()
+  plain_modes(rows.map(row => shapes.map(shape => math.dot(row, shape)))).map(mode => Mode {
+    singular_value: if mode.singular_value > cutoff { mode.singular_value } else { 0.0 },
+    pattern: vector.combine(mode.pattern, shapes),
+    response: mode.response,
+    is_baseline: true,
+  })
+}
+
+fn rough_modes(
+  rows: [List<F64>],
+  roughness: Roughness,
+  baselines: [Mode],
+  cutoff: F64,
+) -> List<Mode> {
+  (frame, _) = Frame.spanning(baselines.map(baseline => baseline.response))
+  probes = baselines.map(baseline => probe_for(baseline, rows))
+  plain_modes(rows_on_steps(rows, frame, roughness)).map(mode => {
+    // Of the signals that have these steps, this is the one that no baseline is fitted to.
+    var signal = roughness.signal_with(mode.pattern)
+    for i, baseline in baselines {
+      vector.add_scaled(edit signal, -math.dot(probes[i], signal), baseline.pattern)
+    }
+
+    // The plain cutoff isn't enough, since even the largest of these may be rounding error.
+    stretch = vector.length(signal)
+    Mode {
+      singular_value: if mode.singular_value / stretch > cutoff {
+        mode.singular_value
+      } else {
+        0.0
+      },
+      pattern: signal.map(x => x / stretch),
+      response: frame.from_complement(mode.response),
+      stretch,
+    }
+  })
+}
+
+// Returns the matrix that turns a signal's steps into the part of its measurements that's in the
+// frame's complement.
+fn rows_on_steps(rows: [List<F64>], frame: Frame, roughness: Roughness) -> List<List<F64>> {
+  columns = List.filled_by(rows[0].size, point => frame.to_complement(rows.map(row => row[point])))
+  List.filled_by(columns[0].size, i => roughness.step_weights(columns.map(column => column[i])))
+}
+
+// Returns a weight for each point, by which a signal's points add up to how much of the mode's
+// pattern is in it.
+fn probe_for(mode: Mode, rows: [List<F64>]) -> List<F64> {
+  vector.combine(mode.response, rows).map(x => x * mode.stretch / mode.singular_value)
+}
+
+fn plain_modes(take rows: List<List<F64>>) -> List<Mode> {
+  svd.decompose(Matrix.new(rows) catch _ { panic("sums of scaled entries can't overflow") })
+}
+
+fn unscaled(take modes: List<Mode>, exponent: Int) -> List<Mode> {
+  for edit mode in modes { mode.singular_value = mode.singular_value.ldexp(exponent) }
+  svd.strongest_first(modes)
+}
