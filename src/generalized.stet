@@ -7,7 +7,7 @@ import ./matrix { Matrix }
 import ./problem { Problem, check_no_overflow }
 import ./reflection { Frame }
 import ./roughness { Roughness }
-import ./svd { Mode }
+import ./svd { Mode, Probe }
 import ./vector
 
 // Returns as many modes as `svd.decompose` does, with the baselines first. Their responses are
@@ -24,14 +24,20 @@ pub fn decompose(matrix: Matrix, roughness: Roughness, row_error: F64) -> List<M
 
   largest = max(scale, row_error.ldexp(-exponent) / F64.epsilon())
   cutoff = roundings * svd.rounding_error(largest, matrix.weighted_height(), matrix.width)
-  baselines = baseline_modes(rows, roughness, cutoff)
-  seen = unscaled(baselines, exponent)
-  if seen.size != roughness.baseline_count() or seen.any(mode => mode.singular_value == 0.0) {
+  var modes = baseline_modes(rows, roughness, cutoff)
+  count = roughness.baseline_count()
+  if modes.size != count or modes.any(mode => mode.singular_value.ldexp(exponent) == 0.0) {
     fail :unseen_baseline
   }
 
-  if seen.size == min(matrix.height(), matrix.width) { return seen }
-  seen + unscaled(rough_modes(rows, roughness, baselines, cutoff), exponent)
+  if count < min(matrix.height(), matrix.width) {
+    modes.append(rough_modes(rows, roughness, modes, cutoff))
+  }
+
+  add_probes(edit modes, rows)
+  for edit mode in modes { mode.singular_value = mode.singular_value.ldexp(exponent) }
+  others = modes.split_off(count)
+  svd.strongest_first(modes) + svd.strongest_first(others)
 }
 
 // A mode goes through two decompositions, a projection and running sums, and each of them rounds.
@@ -67,7 +73,7 @@ fn rough_modes(
   cutoff: F64,
 ) -> List<Mode> {
   (frame, _) = Frame.spanning(baselines.map(baseline => baseline.response))
-  probes = baselines.map(baseline => probe_for(baseline, rows))
+  probes = probes_for(baselines, rows)
   plain_modes(rows_on_steps(rows, frame, roughness)).map(mode => {
     // Of the signals that have these steps, this is the one that no baseline is fitted to.
     var signal = roughness.signal_with(mode.pattern)
@@ -97,17 +103,39 @@ fn rows_on_steps(rows: [List<F64>], frame: Frame, roughness: Roughness) -> List<
   List.filled_by(columns[0].size, i => roughness.step_weights(columns.map(column => column[i])))
 }
 
-// Returns a weight for each point, by which a signal's points add up to how much of the mode's
-// pattern is in it.
-fn probe_for(mode: Mode, rows: [List<F64>]) -> List<F64> {
-  vector.combine(mode.response, rows).map(x => x * mode.stretch / mode.singular_value)
+// Returns the weights of each mode's probe. The baselines have to come first.
+fn probes_for(modes: [Mode], rows: [List<F64>]) -> List<List<F64>> {
+  baselines = modes[..modes.count(mode => mode.is_baseline)]
+  var probes = List<List<F64>>()
+  for mode in modes {
+    var probe = vector.combine(mode.response, rows)
+
+    // Blur weights only add up to 1 if a baseline's own probe finds all of it, and the others none.
+    // A faint mode's probe magnifies rounding error, so neither of those is left to chance.
+    for i, baseline in baselines.first_items(probes.size) {
+      vector.add_scaled(edit probe, -math.dot(probe, baseline.pattern), probes[i])
+    }
+
+    gain = if mode.is_baseline {
+      math.dot(probe, mode.pattern)
+    } else {
+      mode.singular_value / mode.stretch
+    }
+
+    probes.push(probe.map(x => if gain == 0.0 { 0.0 } else { x / gain }))
+  }
+
+  probes
+}
+
+fn add_probes(edit modes: [Mode], rows: [List<F64>]) {
+  probes = probes_for(modes, rows)
+  (_, coordinates) = Frame.spanning(probes)
+  for i, weights in take probes {
+    modes[i].probe = Probe { weights, coordinates: coordinates[i] }
+  }
 }
 
 fn plain_modes(take rows: List<List<F64>>) -> List<Mode> {
   svd.decompose(Matrix.new(rows) catch _ { panic("sums of scaled entries can't overflow") })
-}
-
-fn unscaled(take modes: List<Mode>, exponent: Int) -> List<Mode> {
-  for edit mode in modes { mode.singular_value = mode.singular_value.ldexp(exponent) }
-  svd.strongest_first(modes)
 }

@@ -1,7 +1,7 @@
 // How far each recovered point can be trusted: how much noise is in it, and how blurred it still
 // is.
 
-import ./damping { share }
+import math
 import ./inversion { undo }
 import ./problem { Problem }
 import ./svd { Mode }
@@ -19,11 +19,12 @@ pub data Band {
 
 // A recovered point is a weighted sum of the true signal's points. This sums up those weights.
 pub data Blur {
-  // The weight of the point's own true value, from 0 to 1.
+  // The weight of the point's own true value. It's from 0 to 1 if size is damped, and otherwise
+  // may be below 0 or above 1.
   own_share: F64,
   // How many points are mixed into it: the sum of the squared weights, over own_share squared. It's
   // 1 for a sharp point, w for an average of w points, and at most the size of the signal. It's
-  // none if nothing of the point comes through but rounding error.
+  // none if the own share is negative, or only rounding error.
   width: F64?,
 }
 
@@ -33,7 +34,7 @@ pub spec fn is_finite(band: Band) -> Bool {
 
 // No point is sharper than sharp, and only one whose own share is at most 2^-52 has no width.
 pub spec fn is_possible(blur: Blur, size: Size) -> Bool {
-  0.0 <= blur.own_share <= 1.0 and match blur.width {
+  blur.own_share.is_finite() and match blur.width {
     some(width) => blur.own_share > 2.220446049250313e-16 and 1.0 <= width <= F64(size)
     none => blur.own_share <= 2.220446049250313e-16
   }
@@ -67,37 +68,74 @@ pub fn bands(modes: [Mode], damping: F64, noise: F64, signal: [F64]) -> List<Ban
 pub fn weights(modes: [Mode], damping: F64, point: Size, size: Size) -> List<F64> {
   var sum = List.filled(size, 0.0)
   for mode in modes {
-    factor = share(mode.singular_value, damping) * mode.pattern[point]
-    vector.add_scaled(edit sum, factor, mode.pattern)
+    factor = mode.share(damping) * mode.pattern[point]
+    match mode.probe {
+      some(probe) => vector.add_scaled(edit sum, factor, probe.weights)
+      none => vector.add_scaled(edit sum, factor, mode.pattern)
+    }
   }
 
   sum
 }
 
-// The patterns are orthonormal, so this doesn't have to work out every point's weights.
 pub fn blur(modes: [Mode], damping: F64, size: Size) -> List<Blur> {
   claim result.size == size and every point in result { is_possible(point, size) }
+  claim if not modes[0].is_baseline {
+    every point in result { 0.0 <= point.own_share <= 1.0 }
+  }
 
+  if modes[0].is_baseline {
+    List.filled_by(size, point => oblique_blur(modes, damping, point, size))
+  } else {
+    orthonormal_blur(modes, damping, size)
+  }
+}
+
+// If size is damped, the patterns are orthonormal, so this needn't work out every point's weights.
+fn orthonormal_blur(modes: [Mode], damping: F64, size: Size) -> List<Blur> {
   var own_shares = List.filled(size, 0.0), squared_weights = List.filled(size, 0.0)
   for mode in modes {
-    passed = share(mode.singular_value, damping)
+    passed = mode.share(damping)
     squares = mode.pattern.map(x => x * x)
     vector.add_scaled(edit own_shares, passed, squares)
     vector.add_scaled(edit squared_weights, passed * passed, squares)
   }
 
-  List.filled_by(size, point => sum_up(own_shares[point], squared_weights[point], size))
+  List.filled_by(
+    size,
+    point => sum_up(at_most_one(own_shares[point]), squared_weights[point], size),
+  )
 }
 
-fn sum_up(own_weight: F64, squared_weights: F64, size: Size) -> Blur {
-  require size >= 1, own_weight.is_finite() and own_weight >= 0.0, squared_weights.is_finite()
+// Rounding can take a sharp point's share just above 1.
+fn at_most_one(own_share: F64) -> F64 {
+  require own_share.is_finite() and own_share >= 0.0
+
+  min(own_share, 1.0)
+}
+
+// The weights are as long in the probes' frame, where there's one for each mode and not for each
+// point. That keeps a long signal with few measurements quick.
+fn oblique_blur(modes: [Mode], damping: F64, point: Size, size: Size) -> Blur {
+  var own_share = 0.0, sum = List.filled(modes.size, 0.0)
+  for mode in modes {
+    probe = mode.probe else panic("beside a baseline, every mode has a probe")
+    factor = mode.share(damping) * mode.pattern[point]
+    own_share += factor * probe.weights[point]
+    vector.add_scaled(edit sum[..probe.coordinates.size], factor, probe.coordinates)
+  }
+
+  sum_up(own_share, math.dot(sum, sum), size)
+}
+
+fn sum_up(own_share: F64, squared_weights: F64, size: Size) -> Blur {
+  require size >= 1, own_share.is_finite(), squared_weights.is_finite()
 
   claim is_possible(result, size)
 
-  // Rounding can take a sharp point's share just above 1, and its width just below.
-  own_share = min(own_weight, 1.0)
   if own_share <= F64.epsilon() { return Blur { own_share, width: none } }
 
-  // The ratio passes the signal's size when other points outweigh this one.
+  // Rounding can take the ratio just below 1, and it passes the signal's size when other points
+  // outweigh this one.
   Blur { own_share, width: (squared_weights / (own_share * own_share)).clamp(1.0, F64(size)) }
 }

@@ -1,6 +1,7 @@
 // The singular value decomposition, by the method of Golub, Kahan and Reinsch.
 
 import ./bidiagonal { Bidiagonal }
+import ./damping { share }
 import ./matrix { Matrix }
 import ./vector
 
@@ -14,6 +15,20 @@ pub data Mode {
   is_baseline: Bool = false,
   // This multiple of the pattern has a roughness of 1, unless it's a baseline.
   stretch: F64 = 1.0,
+  // This is none if the patterns are orthonormal, since each is then its own probe.
+  probe: Probe? = none,
+}
+
+// A signal's points, times these weights, add up to how much of a mode's pattern is in it.
+pub data Probe {
+  weights: List<F64>,
+  // The weights in a frame that spans all of the probes, less any zeros at the end.
+  coordinates: List<F64>,
+}
+
+// Returns how much of the mode comes through, from 0 to 1.
+pub fn Mode.share(self, damping: F64) -> F64 {
+  if @is_baseline { 1.0 } else { share(@singular_value, damping) }
 }
 
 pub spec fn is_strongest_first(modes: [Mode]) -> Bool {
