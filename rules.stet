@@ -26,21 +26,21 @@ spec fn is_first_closest(found: Recovery, count: Size) -> Bool {
 }
 
 // No score is better than the chosen one, and none before it is as good. It's only a recovery if
-// that score beats the error of predicting zeros.
-spec fn follows_validation(outcome: Outcome, error_of_zeros: F64) -> Bool {
+// that score beats the residual of the closest baseline.
+spec fn follows_validation(outcome: Outcome, baseline_residual: F64) -> Bool {
   match outcome {
-    :recovered(found) => has_best_score(found, error_of_zeros, true)
-    :undecided(found) => has_best_score(found, error_of_zeros, false)
+    :recovered(found) => has_best_score(found, baseline_residual, true)
+    :undecided(found) => has_best_score(found, baseline_residual, false)
     :unexplained(_) => false
   }
 }
 
-spec fn has_best_score(found: Recovery, error_of_zeros: F64, beats_zeros: Bool) -> Bool {
+spec fn has_best_score(found: Recovery, baseline_residual: F64, beats_baseline: Bool) -> Bool {
   any at, chosen in found.trials {
     chosen.damping == found.damping
       and chosen.validation is some(best)
       and identical(found.noise, best.noise)
-      and (best.score < error_of_zeros) == beats_zeros
+      and (best.score < baseline_residual) == beats_baseline
       and every i, trial in found.trials {
         if trial.validation is some(other) {
           if i < at { best.score < other.score } else { best.score <= other.score }
@@ -115,6 +115,17 @@ spec fn Instrument.is_sound(self, found: Recovery) -> Bool {
     and found.bands.size == @matrix.width
     and found.blur.size == @matrix.width
     and every point in found.blur { quality.is_possible(point, @matrix.width) }
+    and if @baseline_count == 0 {
+      every point in found.blur { 0.0 <= point.own_share <= 1.0 }
+    }
+}
+
+spec fn Instrument.has_baselines_for(self, penalty: Penalty, wraps: Bool) -> Bool {
+  @baseline_count == match penalty {
+    :size => 0
+    :slope => 1
+    :curvature => if wraps or @matrix.width == 1 { 1 } else { 2 }
+  }
 }
 
 spec fn Instrument.validation_for(self, measurements: [F64], damping: F64) -> Validation? {

@@ -7,11 +7,13 @@ part rules
 import ./src/choice
 import ./src/components
 import ./src/damping { ladder }
+import ./src/generalized
 import ./src/inversion
 import ./src/kernel as kernels
 import ./src/matrix { Matrix, is_finite_rectangle }
 import ./src/problem { check_damping, check_no_overflow, check_noise, check_numbers }
 import ./src/quality
+import ./src/roughness { Roughness }
 import ./src/svd { Mode }
 import ./src/validation { Evidence }
 
@@ -20,6 +22,7 @@ pub type Input = problem.Input
 pub type Sizes = problem.Sizes
 pub type Entries = problem.Entries
 pub type Edges = kernels.Edges
+pub type Penalty = roughness.Penalty
 pub type Trial = choice.Trial
 pub type Validation = validation.Validation
 pub type Component = components.Component
@@ -33,7 +36,8 @@ pub type Outcome =
   // too low or the instrument is wrong. This holds the closest fit, which is often mostly noise.
   | unexplained(Recovery)
   // With no noise level, cross-validation couldn't tell signal from noise: no damping predicts the
-  // measurements better than zeros do. This holds the best that was tried, which is only a guess.
+  // measurements better than the closest baseline does, or than zeros if size is damped. This holds
+  // the best that was tried, which is only a guess.
   | undecided(Recovery)
 
 pub data Recovery {
@@ -64,24 +68,45 @@ pub fn Outcome.best_effort(self) -> read Recovery {
 
 // Describes how a signal is smeared into measurements. Making one is the slow step, so keep it if
 // you have several sets of measurements.
-pub type Instrument { matrix: Matrix, modes: List<Mode> }
+pub type Instrument { matrix: Matrix, modes: List<Mode>, baseline_count: Size }
   claim @modes.size == min(@matrix.rows.size, @matrix.width)
-  claim svd.is_strongest_first(@modes)
+  claim svd.is_in_order(@modes, @baseline_count)
   claim every mode in @modes { mode.singular_value.is_finite() }
 
-fn Instrument.new(take matrix: Matrix) -> Instrument fails Problem {
-  modes = svd.decompose(matrix)
+fn Instrument.new(
+  take matrix: Matrix,
+  penalty: Penalty,
+  wraps: Bool = false,
+  row_error: F64 = 0.0,
+) -> Instrument fails Problem {
+  modes = match penalty {
+    :size => svd.decompose(matrix)
+    :slope => generalized.decompose(matrix, Roughness.new(1, wraps, matrix.width), row_error)
+    :curvature => generalized.decompose(matrix, Roughness.new(2, wraps, matrix.width), row_error)
+  }
+
   check_no_overflow(modes.map(mode => mode.singular_value))
-  Instrument { matrix, modes }
+  baseline_count = modes.find_where(mode => not mode.is_baseline) else modes.size
+  Instrument { matrix, modes, baseline_count }
 }
 
 // Each row gives one measurement, as a weight for each point of the signal. There may be more
 // measurements than points, or fewer.
-pub fn Instrument.from_matrix(take rows: List<List<F64>>) -> Instrument fails Problem {
-  claim if is_finite_rectangle(old rows) { succeeds or fails :overflow } else { fails }
+//
+// The penalty is what's damped. Slope and curvature leave a baseline alone, which is a constant, or
+// for curvature any straight line. So they're refused if the rows can't see every baseline.
+pub fn Instrument.from_matrix(take rows: List<List<F64>>, penalty: Penalty = :size) -> Instrument
+    fails Problem {
+  claim if is_finite_rectangle(old rows) {
+    succeeds or fails :overflow or (fails :unseen_baseline and penalty != :size)
+  } else {
+    fails and not (fails :unseen_baseline)
+  }
+
+  claim if succeeds { result.has_baselines_for(penalty, false) }
   claim if succeeds { identical(result.matrix.rows, old rows) }
 
-  Instrument.new(Matrix.new(rows))
+  Instrument.new(Matrix.new(rows), penalty)
 }
 
 // The kernel is what a single point of height 1 is smeared into, and it's used without being
@@ -90,15 +115,25 @@ pub fn Instrument.from_matrix(take rows: List<List<F64>>) -> Instrument fails Pr
 //
 // The kernel becomes a matrix, with an entry for each measurement and point. Running out of memory
 // would stop the caller's program, so one with more than `max_entries` is refused.
+//
+// The penalty is as for `from_matrix`. With :wrap edges it goes round the ends too, so only a
+// constant is a baseline.
 pub fn Instrument.from_kernel(
   kernel: [F64],
   signal_size: Int,
   edges: Edges,
   max_entries: Int = 25_000_000,
+  penalty: Penalty = :size,
 ) -> Instrument fails Problem {
   spec is_valid = kernels.is_valid(kernel, signal_size)
   spec needed = kernels.entries(kernel, signal_size, edges)
-  claim if is_valid and needed <= max_entries { succeeds or fails :overflow } else { fails }
+  claim if is_valid and needed <= max_entries {
+    succeeds or fails :overflow or (fails :unseen_baseline and penalty != :size)
+  } else {
+    fails and not (fails :unseen_baseline)
+  }
+
+  claim if succeeds { result.has_baselines_for(penalty, edges == :wrap) }
   claim (fails :too_many_entries(_)) == (is_valid and needed > max_entries)
   claim if fails :too_many_entries(entries) {
     entries.needed == needed and entries.limit == max_entries
@@ -107,7 +142,8 @@ pub fn Instrument.from_kernel(
   // What's held to the limit is the size of the matrix that's really made.
   claim if succeeds { result.matrix.rows.size * result.matrix.width == needed }
 
-  Instrument.new(kernels.to_matrix(kernel, signal_size, edges, max_entries))
+  smear = kernels.to_matrix(kernel, signal_size, edges, max_entries)
+  Instrument.new(smear, penalty, edges == :wrap, kernels.folding_error(kernel, edges))
 }
 
 pub fn Instrument.signal_size(self) -> Size { @matrix.width }
@@ -164,21 +200,22 @@ pub fn Instrument.recover(
   }
 
   claim if succeeds and noise is none {
-    follows_validation(result, @matrix.error_of_zeros(measurements))
+    follows_validation(result, @baseline_residual(measurements))
   }
 
   claim if succeeds and dampings is some(given) {
     tries_exactly(result.best_effort().trials, given)
   }
 
+  spec used = @without_faint_modes(measurements) else self
+
   // With the default dampings, it never gives up before it has tried the plain inverse.
   claim if succeeds and dampings is none {
     trials = result.best_effort().trials
-    tries_exactly(trials, ladder(@modes[0].singular_value))
-      and trials[trials.size - 1].damping == 0.0
+    strongest = used.modes.get(@baseline_count)?.singular_value else 0.0
+    tries_exactly(trials, ladder(strongest)) and trials[trials.size - 1].damping == 0.0
   }
 
-  spec used = @without_faint_modes(measurements) else self
   claim if succeeds { used.is_sound(result.best_effort()) }
 
   // The residuals that the rules judge are really those of the signals.
@@ -225,10 +262,9 @@ pub fn Instrument.recover(
 
   check_numbers(:measurements, measurements, @measurement_count())
   if noise is some(level) { check_noise(level) }
-  candidates = @candidates(dampings)
   match @without_faint_modes(measurements) {
-    some(coarser) => coarser.choose(measurements, noise, candidates)
-    none => @choose(measurements, noise, candidates)
+    some(coarser) => coarser.choose(measurements, noise, coarser.candidates(dampings))
+    none => @choose(measurements, noise, @candidates(dampings))
   }
 }
 
@@ -246,27 +282,32 @@ pub fn Instrument.blur_weights(self, point: Int, damping: F64) -> List<F64> fail
 }
 
 // Returns the modes that are clear of rounding error even if no measurement is masked.
-fn Instrument.clear_modes(self) -> [Mode] {
-  @modes[..svd.rank(@matrix, @modes, @measurement_count())]
+fn Instrument.clear_modes(self) -> [Mode] { @modes[..@rank(@measurement_count())] }
+
+// The baselines were found to be clear of rounding error when the instrument was made.
+fn Instrument.rank(self, unmasked_count: Size) -> Size {
+  @baseline_count + svd.rank(@matrix, @modes[@baseline_count..], unmasked_count)
 }
 
 // Dark readings raise the cutoff for a singular value, and only the measurements tell them from
 // masked ones. If that loses a mode, which is rare, this returns a copy in which it's 0.
 fn Instrument.without_faint_modes(self, measurements: [F64]) -> Instrument? {
   claim if result is some(coarser) {
-    identical(coarser.matrix, @matrix) and every i, mode in coarser.modes {
-      identical(mode, @modes[i]) or identical(mode, Mode { ..@modes[i], singular_value: 0.0 })
-    }
+    identical(coarser.matrix, @matrix)
+      and coarser.baseline_count == @baseline_count
+      and every i, mode in coarser.modes {
+        identical(mode, @modes[i]) or identical(mode, Mode { ..@modes[i], singular_value: 0.0 })
+      }
   }
 
-  rank = svd.rank(@matrix, @modes, @matrix.unmasked(measurements).size)
+  rank = @rank(@matrix.unmasked(measurements).size)
   if @modes[rank..].all(mode => mode.singular_value == 0.0) { return none }
 
   modes = List.filled_by(@modes.size, i => {
     if i < rank { @modes[i] } else { Mode { ..@modes[i], singular_value: 0.0 } }
   })
 
-  Instrument { matrix: @matrix, modes }
+  Instrument { matrix: @matrix, modes, baseline_count: @baseline_count }
 }
 
 fn Instrument.candidates(self, dampings: [F64]?) -> List<F64> fails Problem {
@@ -275,12 +316,20 @@ fn Instrument.candidates(self, dampings: [F64]?) -> List<F64> fails Problem {
   }
 
   claim if succeeds and dampings is some(given) { identical(result[..], given) }
-  claim if succeeds and dampings is none { identical(result, ladder(@modes[0].singular_value)) }
+  claim if succeeds and dampings is none { identical(result, @default_dampings()) }
 
-  given = dampings else return ladder(@modes[0].singular_value)
+  given = dampings else return @default_dampings()
   if given.is_empty() { fail :empty(:dampings) }
   for damping in given { check_damping(damping) }
   copy given
+}
+
+fn Instrument.default_dampings(self) -> List<F64> {
+  ladder(@modes.get(@baseline_count)?.singular_value else 0.0)
+}
+
+fn Instrument.baseline_residual(self, measurements: [F64]) -> F64 {
+  validation.baseline_residual(@matrix, @modes[..@baseline_count], measurements)
 }
 
 fn Instrument.signal_for(self, measurements: [F64], damping: F64) -> List<F64> {
@@ -359,7 +408,7 @@ fn Instrument.choose_by_validation(self, measurements: [F64], trials: List<Trial
 
   (at, best) = choice.best_validated(trials) else fail :noise_needed
   recovery = @recovery(measurements, trials, at, best.noise)
-  if best.score < @matrix.error_of_zeros(measurements) {
+  if best.score < @baseline_residual(measurements) {
     :recovered(recovery)
   } else {
     :undecided(recovery)

@@ -7,15 +7,20 @@ import ./svd { Mode }
 pub type Fate = kept | damped | dropped
 
 pub data Component {
-  // Its place in order of falling singular value, from 0.
+  // Its place, from 0. Any baselines come first, and each kind is in order of falling singular
+  // value.
   index: Int,
-  // How strongly the instrument passes it. This is 0 if that can't be told from rounding error.
+  // How strongly the instrument passes it: the length of its pattern's measurements, over the
+  // square root of what the penalty counts in that pattern, unless it's a baseline. This is 0 if it
+  // can't be told from rounding error.
   singular_value: F64,
   // How much of it is in the measurements. Noise alone gives about the noise level, of either sign.
   amplitude: F64,
   // How much of it comes through into the recovered signal, from 0 to 1.
   share: F64,
   fate: Fate,
+  // A baseline has none of the slope or curvature that's damped, so it's always kept whole.
+  is_baseline: Bool = false,
 }
 
 fn fate_of(share: F64) -> Fate {
@@ -26,7 +31,11 @@ pub spec fn lists_each_once(components: [Component], modes: [Mode], damping: F64
   components.size == modes.size and every i, component in components {
     component.index == i
       and identical(component.singular_value, modes[i].singular_value)
-      and identical(component.share, share(modes[i].singular_value, damping))
+      and component.is_baseline == modes[i].is_baseline
+      and identical(
+        component.share,
+        if component.is_baseline { 1.0 } else { share(modes[i].singular_value, damping) },
+      )
       and (component.fate == :kept) == (component.share >= 0.99)
       and (component.fate == :dropped) == (component.share <= 0.01)
       and if component.singular_value == 0.0 { component.fate == :dropped }
@@ -35,19 +44,23 @@ pub spec fn lists_each_once(components: [Component], modes: [Mode], damping: F64
 
 pub fn list(modes: [Mode], amplitudes: [F64], damping: F64) -> List<Component> {
   require amplitudes.size == modes.size
+  proved require every mode in modes {
+    if mode.is_baseline { mode.singular_value != 0.0 }
+  }
 
   claim lists_each_once(result, modes, damping)
   claim every i, component in result { identical(component.amplitude, amplitudes[i]) }
 
   List.filled_by(modes.size, index => {
-    singular_value = modes[index].singular_value
-    passed = share(singular_value, damping)
+    mode = modes[index]
+    passed = mode.share(damping)
     Component {
       index,
-      singular_value,
+      singular_value: mode.singular_value,
       amplitude: amplitudes[index],
       share: passed,
       fate: fate_of(passed),
+      is_baseline: mode.is_baseline,
     }
   })
 }

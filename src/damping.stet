@@ -1,4 +1,5 @@
-// Tikhonov damping. A damping d gives the signal x that minimizes |Ax - b|² + d²|x|².
+// Tikhonov damping. A damping d gives the signal x that minimizes |Ax - b|² + d²|Lx|², where
+// Lx is x itself, its slope or its curvature.
 
 // Returns how much of a component comes through, from 0 to 1. It's a half when the damping equals
 // the singular value.

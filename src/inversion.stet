@@ -13,14 +13,15 @@ pub fn amplitudes(modes: [Mode], measurements: [F64]) -> List<F64> {
 pub fn undo(mode: Mode, amplitude: F64, damping: F64) -> F64 {
   if mode.singular_value == 0.0 { return 0.0 }
 
-  // This is share * amplitude / s, or s * amplitude / (s² + damping²). The exponents are kept
-  // apart, since the steps can underflow or overflow where the result doesn't.
-  larger = max(mode.singular_value, damping)
-  ratio = min(mode.singular_value, damping) / larger
+  // This is the stretch times share * amplitude / s, or s * amplitude / (s² + damping²). The
+  // exponents are kept apart, since the steps can underflow or overflow where the result doesn't.
+  felt = if mode.is_baseline { 0.0 } else { damping }
+  larger = max(mode.singular_value, felt)
+  ratio = min(mode.singular_value, felt) / larger
   (value, value_exponent) = mode.singular_value.frexp()
   (amount, amount_exponent) = amplitude.frexp()
   (scale, scale_exponent) = larger.frexp()
-  fraction = (value / scale) * (amount / scale) / (1.0 + ratio * ratio)
+  fraction = (value / scale) * (amount / scale) / (1.0 + ratio * ratio) * mode.stretch
   fraction.ldexp(value_exponent + amount_exponent - 2 * scale_exponent)
 }
 

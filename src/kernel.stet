@@ -70,6 +70,15 @@ pub fn to_matrix(kernel: [F64], signal_size: Int, edges: Edges, max_entries: Int
   fill(kernel, height, signal_size, edges)
 }
 
+// Returns about how far rounding may have moved the sum of a row, if the edges can fold several of
+// the kernel's weights into one entry.
+pub fn folding_error(kernel: [F64], edges: Edges) -> F64 {
+  match edges {
+    :zero | :full => 0.0
+    :repeat | :mirror | :wrap => kernel.sum(weight => F64.epsilon() * weight.abs())
+  }
+}
+
 fn fill(kernel: [F64], height: Size, signal_size: Size, edges: Edges) -> Matrix fails Problem {
   require height >= 1, signal_size >= 1
 

@@ -4,6 +4,12 @@ import math
 import ./reflection { Frame }
 import ./vector
 
+// What a damping holds back. That's the sum of the squares of these, for each i.
+pub type Penalty =
+  | size       // x[i]
+  | slope      // x[i + 1] - x[i]
+  | curvature  // x[i - 1] - 2 x[i] + x[i + 1]
+
 // The differences whose squares add up to the roughness of a signal of `size` points. Their order
 // is 1 for slope, and 2 for curvature.
 //

@@ -35,6 +35,16 @@ pub spec fn is_strongest_first(modes: [Mode]) -> Bool {
   every i in 1..modes.size { modes[i - 1].singular_value >= modes[i].singular_value }
 }
 
+// The first `count` modes are baselines that the matrix sees, and each kind is strongest first.
+pub spec fn is_in_order(modes: [Mode], count: Int) -> Bool {
+  0 <= count <= modes.size
+    and (every i, mode in modes { mode.is_baseline == (i < count) })
+    and (every i in 0..count { modes[i].singular_value != 0.0 })
+    and every i in 1..modes.size {
+      i == count or modes[i - 1].singular_value >= modes[i].singular_value
+    }
+}
+
 // Returns as many modes as the matrix has rows or columns, whichever is fewer, with the largest
 // singular value first. One that can't be told from rounding error is returned as exactly 0, and
 // one that's too large for a float as infinity. Rows of zeros may turn out to be masked, so they
@@ -73,8 +83,9 @@ pub fn rounding_error(largest: F64, height: Size, width: Size) -> F64 {
 // Returns how many of the matrix's modes can be told from rounding error, if this many of its
 // measurements aren't masked. Only dark readings raise the cutoff that `decompose` applied.
 pub fn rank(matrix: Matrix, modes: [Mode], unmasked_count: Size) -> Size {
+  strongest = modes.first() else return 0
   cutoff = if unmasked_count > matrix.weighted_height() {
-    rounding_error(modes[0].singular_value, unmasked_count, matrix.width)
+    rounding_error(strongest.singular_value, unmasked_count, matrix.width)
   } else {
     0.0
   }

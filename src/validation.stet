@@ -18,14 +18,18 @@ pub data Validation {
 
 // What a set of measurements has to say about any damping.
 pub type Evidence {
-  // These two have an item for each mode that the instrument passes, strongest first.
+  // These two have an item for each mode that the instrument passes, strongest first. Baselines are
+  // left out.
   singular_values: List<F64>,
   amplitudes: List<F64>,
-  // The length of the part of the measurements that lies outside those modes' responses.
+  // The length of the part of the measurements that lies outside the responses of those modes
+  // and the baselines.
   out_of_reach: F64,
   // How many of the measurements aren't masked.
   count: Size,
-} where amplitudes.size == singular_values.size and singular_values.size <= count
+  // How many directions in those can stay in a residual. Each baseline fully fits one of the rest.
+  directions: Size,
+} where amplitudes.size == singular_values.size and singular_values.size <= directions
 
 pub fn Evidence.new(matrix: Matrix, modes: [Mode], measurements: [F64]) -> Evidence {
   count = matrix.unmasked(measurements).size
@@ -39,22 +43,41 @@ pub fn Evidence.new(matrix: Matrix, modes: [Mode], measurements: [F64]) -> Evide
   // If the modes reach everything, the rest is rounding error, which would swamp a weak damping's
   // misfit.
   out_of_reach = if passed.size == count { 0.0 } else { vector.length(rest) }
-  singular_values = passed.map(mode => mode.singular_value)
-  Evidence { singular_values, amplitudes, out_of_reach, count }
+  baselines = passed.count(mode => mode.is_baseline)
+  Evidence {
+    singular_values: passed[baselines..].map(mode => mode.singular_value),
+    amplitudes: amplitudes[baselines..],
+    out_of_reach,
+    count,
+    directions: count - baselines,
+  }
+}
+
+// Returns the root mean square by which the closest sum of these baselines misses the measurements
+// that aren't masked. With no baselines, that sum is all zeros.
+pub fn baseline_residual(matrix: Matrix, baselines: [Mode], measurements: [F64]) -> F64 {
+  claim if baselines.size == 0 { identical(result, matrix.error_of_zeros(measurements)) }
+
+  if baselines.is_empty() { return matrix.error_of_zeros(measurements) }
+  closest =
+    inversion.signal(baselines, inversion.amplitudes(baselines, measurements), 0.0, matrix.width)
+  matrix.residual_at(matrix.unmasked(measurements), closest, measurements)
 }
 
 // If every direction in the measurements is fitted, dampings below this one all have the same
 // score. Working it out for them would go wrong where some directions underflow and others don't.
 fn Evidence.faintest_damping(self) -> F64 {
-  if @singular_values.size < @count { 0.0 } else { 1e-20 * @singular_values[@count - 1] }
+  if @singular_values.size < @directions { 0.0 } else { 1e-20 * @singular_values[@directions - 1] }
 }
 
 // Returns none if the damping fits any measurements exactly, which leaves nothing to judge it by.
 pub fn Evidence.validate(self, damping: F64) -> Validation? {
+  if @directions == 0 { return none }
+
   // This is how much of each direction in the measurements is left in the residual.
   felt = if damping == 0.0 { 0.0 } else { max(damping, @faintest_damping()) }
   var left = @singular_values.map(value => withheld(value, felt))
-  left.grow_to(@count, 1.0)
+  left.grow_to(@directions, 1.0)
   most = vector.peak(left)
   if most == 0.0 { return none }
 
