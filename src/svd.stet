@@ -101,12 +101,14 @@ pub fn strongest_first(take modes: List<Mode>) -> List<Mode> {
   modes
 }
 
-// A singular value usually takes two or three sweeps.
-const max_sweeps = 100
-
 // Rotates until nothing but rounding error is left above the diagonal.
 fn diagonalize(edit form: Bidiagonal) {
   tolerance = F64.epsilon() * max(vector.peak(form.diagonal), vector.peak(form.above))
+
+  // A singular value usually takes two or three sweeps. But the shift is lost in rounding if a
+  // block ends some 1e8 times smaller than it starts, and then it can take a sweep for each row to
+  // split.
+  max_sweeps = 100 + 10 * form.diagonal.size
   for last in reverse 1..form.diagonal.size {
     var sweeps = 0
     while is_coupled(form, last - 1, tolerance) {

@@ -50,6 +50,19 @@ test "singular values that differ only by rounding don't stall the sweeps" {
   }
 }
 
+test "singular values that fall slowly over a wide range don't stall the sweeps" {
+  (size, range) = (each(500, 2000), each(1e-9, 1e-12, 1e-15))
+  diagonal = List.filled_by(size, i => range.pow(F64(i) / F64(size)))
+  above = diagonal[1..].map(x => 0.5 * x)
+  no_vectors = List.filled(size, List<F64>())
+  var form = Bidiagonal { diagonal, above, left: no_vectors, right: no_vectors }
+  diagonalize(edit form)
+
+  // Rotations keep the sum of the squares and the determinant.
+  expect vector.length(form.diagonal).is_near(vector.length(diagonal + above), 1e-11)
+  expect form.diagonal.sum(x => x.abs().ln()).is_near(diagonal.sum(x => x.ln()), 1e-6)
+}
+
 test "the singular values of a known matrix" {
   modes = decompose(Matrix.new([[3.0, 2.0, 2.0], [2.0, 3.0, -2.0]]))
   expect modes[0].singular_value.is_near(5.0, 1e-14)
