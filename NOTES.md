@@ -23,6 +23,7 @@ These hold whether size, slope or curvature is damped.
 - A singular value counts as 0 if it's at most 2.2e-16 times the largest (baselines aside, for both), times the number of points or of unmasked measurements, whichever is more. Its component is dropped whatever the damping. `blur_weights` isn't given the measurements, so it counts every row for that.
 - With slope or curvature there's a second cutoff, which is set when the instrument is made. A unit pattern is measured as all zeros, but for rounding, if the length of its measurements is at most 8.9e-16 times the matrix's scale, times the number of points or of rows that aren't all zeros, whichever is more. If it's a baseline, the instrument is refused. Otherwise its singular value counts as 0.
 - That scale is the square root of the largest row sum times the largest column sum, of the entries' magnitudes. With `:repeat`, `:mirror` or `:wrap` edges it's at least the sum of the kernel's magnitudes, since its weights can cancel within one entry.
+- The closest baseline's residual counts as 0 if it's at most 3.6e-15 times the root mean square of the unmasked measurements. So with no noise level, a bare baseline is undecided, as zeros are.
 - Slope and curvature go round the ends only for a kernel with `:wrap` edges, and never for a matrix. A signal of one point has one baseline, even for curvature.
 - A point has no width if its own share is at most 2.2e-16. Any other has one from 1 to the size of the signal.
 - A residual that equals the noise level is within it. Rounding counts toward a residual, so a level of 0 is accepted, but is usually unexplained.

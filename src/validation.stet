@@ -58,10 +58,20 @@ pub fn Evidence.new(matrix: Matrix, modes: [Mode], measurements: [F64]) -> Evide
 pub fn baseline_residual(matrix: Matrix, baselines: [Mode], measurements: [F64]) -> F64 {
   claim if baselines.size == 0 { identical(result, matrix.error_of_zeros(measurements)) }
 
-  if baselines.is_empty() { return matrix.error_of_zeros(measurements) }
-  closest =
-    inversion.signal(baselines, inversion.amplitudes(baselines, measurements), 0.0, matrix.width)
-  matrix.residual_at(matrix.unmasked(measurements), closest, measurements)
+  error_of_zeros = matrix.error_of_zeros(measurements)
+  if baselines.is_empty() { return error_of_zeros }
+
+  // The second pass takes out the baseline that rounding left behind in the first.
+  var rest = copy measurements
+  for _ in 0..2 {
+    for mode in baselines {
+      vector.add_scaled(edit rest, -math.dot(mode.response, rest), mode.response)
+    }
+  }
+
+  // A bare baseline has to be undecided, as zeros are, and a score can beat its rounding error.
+  residual = vector.root_mean_square(matrix.unmasked(measurements).map(at => rest[at]))
+  if residual <= 16.0 * F64.epsilon() * error_of_zeros { 0.0 } else { residual }
 }
 
 // If every direction in the measurements is fitted, dampings below this one all have the same
