@@ -2,6 +2,7 @@
 // normal equations by elimination, and knows nothing of singular values.
 
 import random
+import unblur { Penalty }
 
 pub fn times(rows: [List<F64>], xs: [F64]) -> List<F64> {
   rows.map(row => {
@@ -15,12 +16,36 @@ pub fn transposed(rows: [List<F64>]) -> List<List<F64>> {
   List.filled_by(rows[0].size, i => rows.map(row => row[i]))
 }
 
-// Returns (A'A + damping² I)⁻¹ A', which turns measurements into the damped signal. What's inverted
-// is positive definite, so it needs no pivoting.
-pub fn damped_inverse(rows: [List<F64>], damping: F64) -> List<List<F64>> {
+// Returns L, which has a row for each term whose square is damped.
+pub fn terms(penalty: Penalty, wraps: Bool, size: Size) -> List<List<F64>> {
+  stencil: List<F64> = match penalty {
+    :size => [1.0]
+    :slope => [-1.0, 1.0]
+    :curvature => [1.0, -2.0, 1.0]
+  }
+
+  List.filled_by(if wraps { size } else { max(size + 1 - stencil.size, 0) }, first => {
+    var row = List.filled(size, 0.0)
+    for i, weight in stencil { row[(first + i) % size] += weight }
+    row
+  })
+}
+
+// Returns (A'A + damping² L'L)⁻¹ A', which turns measurements into the damped signal. What's
+// inverted is positive definite, so it needs no pivoting.
+pub fn damped_inverse(
+  rows: [List<F64>],
+  damping: F64,
+  penalty: Penalty = :size,
+  wraps: Bool = false,
+) -> List<List<F64>> {
   columns = transposed(rows)
   var system = columns.map(column => times(columns, column) + column)
-  for i in 0..columns.size { system[i][i] += damping * damping }
+  for term in terms(penalty, wraps, columns.size) {
+    for i, a in term {
+      for j, b in term { system[i][j] += damping * damping * a * b }
+    }
+  }
 
   for i in 0..columns.size {
     pivot_row = system[i].map(x => x / system[i][i])
@@ -32,9 +57,14 @@ pub fn damped_inverse(rows: [List<F64>], damping: F64) -> List<List<F64>> {
 }
 
 // Returns the matrix that turns measurements into what the damped signal misses them by.
-pub fn residual_maker(rows: [List<F64>], damping: F64) -> List<List<F64>> {
-  var maker =
-    transposed(damped_inverse(rows, damping)).map(column => times(rows, column).map(x => -x))
+pub fn residual_maker(
+  rows: [List<F64>],
+  damping: F64,
+  penalty: Penalty = :size,
+  wraps: Bool = false,
+) -> List<List<F64>> {
+  var maker = transposed(damped_inverse(rows, damping, penalty, wraps))
+    .map(column => times(rows, column).map(x => -x))
   for i in 0..maker.size { maker[i][i] += 1.0 }
   maker
 }

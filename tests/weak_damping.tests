@@ -3,19 +3,31 @@
 // passes the highest frequency a hundred million times more weakly than the lowest.
 
 import math { pi }
-import unblur { Instrument }
+import unblur { Instrument, Penalty }
 import ./model
 
 const size = 33
 
-fn binomial_blur() -> Instrument {
+fn binomial_blur(penalty: Penalty) -> Instrument {
   kernel = [1.0, 6.0, 15.0, 20.0, 15.0, 6.0, 1.0].map(x => x / 64.0)
-  Instrument.from_kernel(kernel, size, :wrap)
+  Instrument.from_kernel(kernel, size, :wrap, penalty: penalty)
 }
 
 // How strongly that blur passes each frequency.
 fn spectrum() -> List<F64> {
   List.filled_by(size, k => (pi * F64(k) / F64(size)).cos().powi(6))
+}
+
+// Each frequency's singular value. That of a constant is infinite if it's a baseline.
+fn strengths(penalty: Penalty) -> List<F64> {
+  List.filled_by(size, k => {
+    slope = 2.0 * (pi * F64(k) / F64(size)).sin()
+    spectrum()[k] / match penalty {
+      :size => 1.0
+      :slope => slope
+      :curvature => slope * slope
+    }
+  })
 }
 
 // Multiplies each frequency of xs by its gain.
@@ -42,16 +54,17 @@ fn agrees(found: F64, expected: F64) -> Bool { found.is_near(expected, 1e-6 * ex
 
 test "the signal, bands, blur and shares match the closed form at any damping" {
   damping = each(1e2, 1.0, 1e-2, 1e-4, 1e-6, 1e-7, 1e-8, 1e-9, 1e-12, 1e-16, 0.0)
-  instrument = binomial_blur()
+  penalty = each(Penalty.all)
+  instrument = binomial_blur(penalty)
   measurements = model.noise(size, 1)
   :recovered(found) = instrument.recover(measurements, 5.0, [damping]) else panic("wrong outcome")
 
-  gains = spectrum().map(s => s / (s * s + damping * damping))
+  shares = strengths(penalty).map(s => 1.0 / (1.0 + (damping / s).powi(2)))
+  gains = List.filled_by(size, k => shares[k] / spectrum()[k])
   signal = filtered(measurements, gains)
   expect model.distance(found.signal, signal) < 1e-6 * mean_square(signal).sqrt()
   expect found.bands.all(band => agrees(band.deviation, 5.0 * mean_square(gains).sqrt()))
 
-  shares = spectrum().map(s => s * s / (s * s + damping * damping))
   for i, share in shares.sorted().reversed() { expect agrees(found.components[i].share, share) }
 
   own = mean(shares)
@@ -66,9 +79,11 @@ test "the signal, bands, blur and shares match the closed form at any damping" {
 
 test "every default damping's residual and score match the closed form" {
   measurements = model.noise(size, each(1, 2))
-  for trial in binomial_blur().recover(measurements).best_effort().trials[..181] {
+  penalty = each(Penalty.all)
+  singular_values = strengths(penalty)
+  for trial in binomial_blur(penalty).recover(measurements).best_effort().trials[..181] {
     squared = trial.damping * trial.damping
-    left = spectrum().map(s => squared / (s * s + squared))
+    left = singular_values.map(s => squared / (s * s + squared))
     residual = mean_square(filtered(measurements, left)).sqrt()
 
     // The signal reaches 1e8, so its rounding leaves a residual of its own.

@@ -1,0 +1,143 @@
+// Compares damping slope and curvature with the model.
+
+import unblur { Edges, Instrument, Penalty }
+import ../src/helpers { Side, Texture, sample_rows }
+import ./model
+
+// Returns half the gradient of the sum of the squares by which the rows miss their targets, or 0.
+fn pull_of(rows: [List<F64>], signal: [F64], targets: [F64]?) -> List<F64> {
+  var pull = signal.map(_ => 0.0)
+  for i, value in model.times(rows, signal) {
+    miss = if targets is some(given) { value - given[i] } else { value }
+    for point, weight in rows[i] { pull[point] += weight * miss }
+  }
+
+  pull
+}
+
+fn check_against_model(
+  instrument: Instrument,
+  rows: [List<F64>],
+  penalty: Penalty,
+  wraps: Bool,
+  seed: Int,
+) {
+  (height, width) = (rows.size, rows[0].size)
+  measurements = model.with_noise(model.times(rows, model.noise(width, seed + 1)), 0.3, seed + 2)
+  damping = each(0.2, 3.0)
+  found = instrument.recover(measurements, 0.4, [damping]).best_effort()
+
+  // At the minimum, the pulls of the misses and of the roughness cancel.
+  pull =
+    pull_of(model.terms(penalty, wraps, width), found.signal, none).map(x => -damping * damping * x)
+  expect model.distance(pull_of(rows, found.signal, measurements), pull)
+    < 1e-11 * max(1.0, model.sum_of_squares(found.signal).sqrt())
+
+  // The model squares the matrix, which loses a baseline that's seen this faintly.
+  if found.components.any(each => each.is_baseline and each.singular_value < 1e-6) { return }
+  inverse = model.damped_inverse(rows, damping, penalty, wraps)
+
+  // The model's rounding grows with the square of its gains, as where a baseline is barely seen.
+  tolerance = 1e-10 * max(1.0, inverse.sum(gains => model.sum_of_squares(gains))).pow(1.5)
+  signal = model.times(inverse, measurements)
+  expect model.distance(found.signal, signal) < tolerance
+  expect found.residual.is_near(model.distance(model.times(rows, signal), measurements), tolerance)
+  for point, gains in inverse {
+    expect found.bands[point].deviation.is_near(
+      found.noise * model.sum_of_squares(gains).sqrt(),
+      tolerance,
+    )
+
+    weights = model.times(model.transposed(rows), gains)
+    own = weights[point]
+    expect model.distance(instrument.blur_weights(point, damping), weights) < tolerance
+    expect found.blur[point].own_share.is_near(own, tolerance)
+    if own < -tolerance or rows.all(row => row[point] == 0.0) {
+      expect found.blur[point].width is none
+    } else if own > 1e6 * tolerance {
+      expected = min(model.sum_of_squares(weights) / (own * own), F64(width))
+      expect found.blur[point].width is some(reported) and reported.is_near(expected, 1e-5)
+    }
+  }
+
+  baselines = if penalty == :curvature and not wraps { min(2, width) } else { 1 }
+  expect (found.trials[0].validation is none) == (height == baselines)
+  judged = found.trials[0].validation else return
+  maker = model.residual_maker(rows, damping, penalty, wraps)
+  misfit = model.sum_of_squares(model.times(maker, measurements)).sqrt()
+  trace = List.filled_by(height, i => maker[i][i]).sum()
+  squares = maker.sum(row => model.sum_of_squares(row))
+  fourths = maker.sum(row => model.sum_of_squares(model.times(maker, row)))
+  score = misfit * F64(height).sqrt() / trace * ((2.0 * fourths).sqrt() / squares).exp()
+  expect judged.score.is_near(score, 1e3 * tolerance)
+  expect judged.noise.is_near(misfit / squares.sqrt(), 1e3 * tolerance)
+
+  on_baselines = measured_baselines(rows, baselines)
+  misses = model.times(model.residual_maker(on_baselines, 0.0), measurements)
+  closest = (model.sum_of_squares(misses) / F64(height)).sqrt()
+  if not judged.score.is_near(closest, tolerance) {
+    expect (instrument.recover(measurements, none, [damping]) is :recovered(_))
+      == (judged.score < closest)
+  }
+}
+
+// Returns the matrix that measures a constant, and for a second baseline a ramp.
+fn measured_baselines(rows: [List<F64>], count: Size) -> List<List<F64>> {
+  shapes = List.filled_by(count, power => List.filled_by(rows[0].size, i => F64(i).powi(power)))
+  rows.map(row => model.times(shapes, row))
+}
+
+// Says whether a constant is measured as zeros, or for curvature in proportion to a ramp.
+fn hides_a_baseline(rows: [List<F64>], penalty: Penalty) -> Bool {
+  [constant, ramp] = model.transposed(measured_baselines(rows, 2)) else panic("there are two")
+  if penalty == :slope or rows[0].size == 1 { return model.sum_of_squares(constant) < 1e-24 }
+  for i in 0..rows.size {
+    for j in 0..i {
+      if (constant[i] * ramp[j] - constant[j] * ramp[i]).abs() > 1e-11 { return false }
+    }
+  }
+
+  true
+}
+
+test "a matrix matches the model" (texture: Texture, height: Side, width: Side, seed: u16) {
+  rows = sample_rows(texture, height, width, seed)
+  penalty = each(Penalty.slope, Penalty.curvature)
+  instrument = Instrument.from_matrix(rows, penalty) catch :unseen_baseline {
+    expect hides_a_baseline(rows, penalty)
+    return
+  }
+
+  check_against_model(instrument, rows, penalty, false, seed)
+}
+
+test "a kernel matches the model" (taps: Side, size: Side, edges: Edges, seed: u16) {
+  penalty = each(Penalty.slope, Penalty.curvature)
+  instrument = Instrument.from_kernel(model.noise(taps, seed), size, edges, penalty: penalty)
+  rows = model.transposed(model.terms(:size, false, size).map(point => instrument.measure(point)))
+  check_against_model(instrument, rows, penalty, edges == :wrap, seed)
+}
+
+test "a baseline that's too faint for the model is still fitted" {
+  (width, seed) = each((10, 3), (8, 1))
+  rows = sample_rows(:graded, 3, width, seed)
+  check_against_model(Instrument.from_matrix(rows, :curvature), rows, :curvature, false, seed)
+}
+
+test "no damping gives the least rough of the closest fits" (count: Side, spare: Side, seed: u16) {
+  // Each row is read twice, so the closest fits are those that give the mean of each pair.
+  rows = sample_rows(:dense, count + 1, count + 1 + spare, seed)
+  measurements = model.noise(2 * rows.size, Int(seed) + 1)
+  penalty = each(Penalty.slope, Penalty.curvature)
+  signal = Instrument.from_matrix(rows + rows, penalty)
+    .recover(measurements, 0.0, [0.0])
+    .best_effort().signal
+  means = List.filled_by(rows.size, i => (measurements[i] + measurements[rows.size + i]) / 2.0)
+  tolerance = 1e-9 * model.sum_of_squares(signal).sqrt()
+  expect model.distance(model.times(rows, signal), means) < tolerance
+
+  // Any change that would make it smoother is one that the rows would notice.
+  pull = pull_of(model.terms(penalty, false, signal.size), signal, none)
+  unnoticed = model.times(model.residual_maker(model.transposed(rows), 0.0), pull)
+  expect model.sum_of_squares(unnoticed).sqrt() < tolerance
+}
