@@ -14,7 +14,8 @@ import ./vector
 // orthonormal, but their patterns needn't be at right angles. If the entries are sums, then
 // `row_error` is how far rounding may have moved a row's total, which cancellation would hide.
 pub fn decompose(matrix: Matrix, roughness: Roughness, row_error: F64) -> List<Mode> fails Problem {
-  (rows, exponent) = matrix.scaled_rows()
+  (scaled, exponent) = matrix.scaled_rows()
+  (rows, positions) = largest_first(scaled)
   scale = scale_of(rows)
 
   // A matrix that overflows when size is damped is refused for that, and not for its baselines.
@@ -35,13 +36,31 @@ pub fn decompose(matrix: Matrix, roughness: Roughness, row_error: F64) -> List<M
   }
 
   add_probes(edit modes, rows)
-  for edit mode in modes { mode.singular_value = mode.singular_value.ldexp(exponent) }
+  for edit mode in modes {
+    mode.singular_value = mode.singular_value.ldexp(exponent)
+    mode.response = put_back(mode.response, positions)
+  }
+
   others = modes.split_off(count)
   svd.strongest_first(modes) + svd.strongest_first(others)
 }
 
 // A mode goes through two decompositions, a projection and running sums, and each of them rounds.
 const roundings = 4.0
+
+// Returns the rows sorted, and where each came from. A reflection leaves the largest row's rounding
+// error in the first, where it would swamp a faint row, or give weight to a masked one.
+fn largest_first(take rows: List<List<F64>>) -> (List<List<F64>>, List<Int>) {
+  peaks = rows.map(row => vector.peak(row))
+  positions = List.filled_by(rows.size, at => at).sorted_by(at => -peaks[at])
+  (positions.map(at => replace(edit rows[at], [])), positions)
+}
+
+fn put_back(sorted: [F64], positions: [Int]) -> List<F64> {
+  var xs = List.filled(sorted.size, 0.0)
+  for i, at in positions { xs[at] = sorted[i] }
+  xs
+}
 
 // Returns a bound on the largest singular value, which is close for a kernel's matrix.
 fn scale_of(rows: [List<F64>]) -> F64 {

@@ -1,4 +1,4 @@
-import unblur { Fate, Instrument }
+import unblur { Fate, Instrument, Penalty }
 import ../src/helpers { Side, Texture, sample_rows }
 import ./model
 
@@ -46,6 +46,43 @@ test "the list accounts for the whole signal" (
 
   size = model.distance(recovery.signal, List.filled(width, 0.0))
   expect model.distance(rebuilt, recovery.signal) <= 1e-12 * size
+}
+
+test "the list accounts for the whole signal with slope and curvature too" (
+  texture: Texture,
+  height: Side,
+  width: Side,
+  seed: u16,
+) {
+  penalty = each(Penalty.slope, Penalty.curvature)
+  rows = sample_rows(texture, height, width, seed)
+  instrument = Instrument.from_matrix(rows, penalty) catch :unseen_baseline { return }
+  recovery = instrument.recover(model.noise(height, Int(seed) + 1), 0.5, [0.3]).best_effort()
+  expect recovery.components.size == min(height, width)
+
+  var fitted = List.filled(height, 0.0)
+  for component in recovery.components {
+    pattern = instrument.pattern(component.index) else panic("a component has no pattern")
+    expect model.sum_of_squares(pattern).is_near(1.0, 1e-13)
+
+    measured = model.times(rows, pattern)
+    length = model.sum_of_squares(measured).sqrt()
+    rough = model.sum_of_squares(model.times(model.terms(penalty, false, width), pattern)).sqrt()
+    if component.is_baseline {
+      expect rough < 1e-14 and length.is_near(component.singular_value, 1e-12)
+      expect component.share == 1.0 and component.fate == :kept
+    } else {
+      expect length.is_near(component.singular_value * rough, 1e-11)
+    }
+
+    if component.singular_value == 0.0 { continue }
+    for i, x in measured {
+      fitted[i] += component.share * component.amplitude * x / length
+    }
+  }
+
+  size = max(1.0, model.sum_of_squares(recovery.signal).sqrt())
+  expect model.distance(fitted, model.times(rows, recovery.signal)) <= 1e-10 * size
 }
 
 test "less noise leaves more components in" {

@@ -1,7 +1,7 @@
 // A caller masks a bad measurement by giving it a weight of 0, which blanks both it and its row.
 
 import random
-import unblur { Instrument, Outcome }
+import unblur { Instrument, Outcome, Penalty }
 import ../src/helpers { Side, Texture, sample_rows }
 import ./model
 
@@ -129,6 +129,47 @@ test "masking a measurement gives what deleting it would" (
   )
 }
 
+test "masking gives what deleting would with slope and curvature too" (
+  texture: Texture,
+  height: Side,
+  width: Side,
+  blanks: Side,
+  seed: u16,
+) {
+  penalty = each(Penalty.slope, Penalty.curvature)
+  rows = sample_rows(texture, height, width, seed)
+  measurements = model.noise(height, Int(seed) + 1)
+  (masked_rows, masked_measurements) = with_blanks(rows, measurements, blanks, seed)
+  deleted = Instrument.from_matrix(rows, penalty) catch :unseen_baseline {
+    expect Instrument.from_matrix(masked_rows, penalty) fails :unseen_baseline
+    return
+  }
+
+  masked = Instrument.from_matrix(masked_rows, penalty)
+  for noise in [none, some(0.1), some(0.5), some(1.0)] {
+    for damping in [4.0, 0.5, 0.01] {
+      expected = deleted.recover(measurements, noise, [damping]) catch :noise_needed {
+        expect masked.recover(masked_measurements, noise, [damping]) fails :noise_needed
+        continue
+      }
+
+      outcome = masked.recover(masked_measurements, noise, [damping])
+      check_same_answer(outcome, expected)
+      expect outcome.best_effort().components.size == min(height + blanks, width)
+      expect outcome.best_effort().components.count(each => each.singular_value > 0.0) <= height
+    }
+  }
+}
+
+test "masking doesn't disturb a baseline that's barely seen" {
+  (rows, measurements) = (sample_rows(:graded, 3, 3, 2), model.noise(3, 3))
+  (masked_rows, masked_measurements) = with_blanks(rows, measurements, 1, 2)
+  check_same_answer(
+    Instrument.from_matrix(masked_rows, :curvature).recover(masked_measurements, none, [4.0]),
+    Instrument.from_matrix(rows, :curvature).recover(measurements, none, [4.0]),
+  )
+}
+
 test "a spectrum with a quarter masked is recovered within the level of the rest" {
   all_rows = model.gaussian_blur(128, 2.0)
   rows = List.filled_by(96, i => all_rows[i + i / 3])
@@ -232,6 +273,17 @@ test "the cutoff for a singular value counts dark readings, and not masked ones"
   // This call has no measurements, so none is masked.
   is_weighed = faint > (1.0).ldexp(-52) * F64(max(width + 1, rows.size))
   expect instrument.blur_weights(1, 0.0)[1] == if is_weighed { 1.0 } else { 0.0 }
+}
+
+test "beside a baseline too, the cutoff counts dark readings, and not masked ones" {
+  rows: List<List<F64>> = [[1.0, 0.0, 0.0], [0.0, 1.0, 0.0], [0.0, 0.0, 1e-13]]
+  instrument = Instrument.from_matrix(rows + List.filled(2000, List.filled(3, 0.0)), :slope)
+  (reading, is_seen) = each((0.0, true), (0.1, false))
+  found =
+    instrument.recover([1.0, 2.0, 5e-13] + List.filled(2000, reading), 1.0, [0.0]).best_effort()
+  expect found.components.map(each => each.fate == :kept) == [true, true, is_seen]
+  expect found.signal[2].is_near(if is_seen { 5.0 } else { 2.0 }, 0.01)
+  expect instrument.blur_weights(2, 0.0)[2].is_near(0.0, 1e-12)
 }
 
 test "masking doesn't turn rounding error into a component" (

@@ -1,4 +1,4 @@
-import unblur { Instrument, Outcome, Problem, Recovery }
+import unblur { Instrument, Outcome, Penalty, Problem, Recovery }
 import ../src/helpers { Side, Texture, sample_rows }
 import ./model
 
@@ -13,11 +13,16 @@ test "a change of units changes nothing else" (
 ) {
   rows = sample_rows(texture, height, width, seed)
   measurements = model.noise(height, Int(seed) + 1)
-  plain = Instrument.from_matrix(rows).recover(measurements, if is_known { 0.5 } else { none })
+  penalty = each(Penalty.all)
+  plain = Instrument.from_matrix(rows, penalty)
+      .recover(measurements, if is_known { 0.5 } else { none }) catch problem {
+    expect penalty != :size and problem is :unseen_baseline | :noise_needed
+    return
+  }
 
   // Powers of two are exact, and the squares of these don't fit in a float.
   (a, b) = each((600, 700), (-700, -600))
-  instrument = Instrument.from_matrix(rows.map(row => row.map(x => x.ldexp(a))))
+  instrument = Instrument.from_matrix(rows.map(row => row.map(x => x.ldexp(a))), penalty)
   scaled = instrument.recover(
     measurements.map(x => x.ldexp(b)),
     if is_known { (0.5).ldexp(b) } else { none },
@@ -60,6 +65,33 @@ test "numbers of any size give finite answers or an overflow" (
   check_finite(outcome.best_effort())
 }
 
+test "with slope and curvature too, numbers of any size give finite answers or a reason" (
+  texture: Texture,
+  height: Side,
+  width: Side,
+  seed: u16,
+  matrix_scale: Exponent,
+  data_scale: Exponent,
+  noise_scale: Exponent?,
+) {
+  rows = sample_rows(texture, height, width, seed).map(row => row.map(x => x.ldexp(matrix_scale)))
+  measurements = model.noise(height, Int(seed) + 1).map(x => x.ldexp(data_scale))
+  noise = noise_scale.map(exponent => (1.0).ldexp(exponent))
+  penalty = each(Penalty.slope, Penalty.curvature)
+  outcome = Instrument.from_matrix(rows, penalty).recover(measurements, noise) catch problem {
+    loudest = max(data_scale, noise_scale else data_scale)
+    expect match problem {
+      :overflow => max(matrix_scale, loudest) > 950 or loudest - matrix_scale > 900
+      :noise_needed => noise is none
+      else => problem is :unseen_baseline
+    }
+
+    return
+  }
+
+  check_finite(outcome.best_effort())
+}
+
 fn check_finite(found: Recovery) {
   var numbers = found.signal + [found.damping, found.residual, found.noise]
   for band in found.bands { numbers.extend([band.deviation, band.low, band.high]) }
@@ -83,7 +115,7 @@ test "any floats at all are refused or answered, with no panic" (
   damping: F64,
 ) {
   rows = List.filled_by(3, i => copy entries[2 * i..2 * i + 2])
-  instrument = Instrument.from_matrix(rows) catch _ { return }
+  instrument = Instrument.from_matrix(rows, each(Penalty.all)) catch _ { return }
   expect instrument.pattern(each(0, 1)) is some(pattern) and pattern.all(x => x.is_finite())
   weights = instrument.blur_weights(0, damping) catch :bad_damping(..) { [] }
   expect weights.all(x => x.is_finite())
