@@ -79,6 +79,8 @@ fn Instrument.new(
   wraps: Bool = false,
   row_error: F64 = 0.0,
 ) -> Instrument fails Problem {
+  claim if succeeds { result.has_baselines_for(penalty, wraps) }
+
   modes = match penalty {
     :size => svd.decompose(matrix)
     :slope => generalized.decompose(matrix, Roughness.new(1, wraps, matrix.width), row_error)
@@ -207,15 +209,14 @@ pub fn Instrument.recover(
     tries_exactly(result.best_effort().trials, given)
   }
 
-  spec used = @without_faint_modes(measurements) else self
-
   // With the default dampings, it never gives up before it has tried the plain inverse.
   claim if succeeds and dampings is none {
     trials = result.best_effort().trials
-    strongest = used.modes.get(@baseline_count)?.singular_value else 0.0
+    strongest = @modes.get(@baseline_count)?.singular_value else 0.0
     tries_exactly(trials, ladder(strongest)) and trials[trials.size - 1].damping == 0.0
   }
 
+  spec used = @without_faint_modes(measurements) else self
   claim if succeeds { used.is_sound(result.best_effort()) }
 
   // The residuals that the rules judge are really those of the signals.
@@ -262,9 +263,10 @@ pub fn Instrument.recover(
 
   check_numbers(:measurements, measurements, @measurement_count())
   if noise is some(level) { check_noise(level) }
+  candidates = @candidates(dampings)
   match @without_faint_modes(measurements) {
-    some(coarser) => coarser.choose(measurements, noise, coarser.candidates(dampings))
-    none => @choose(measurements, noise, @candidates(dampings))
+    some(coarser) => coarser.choose(measurements, noise, candidates)
+    none => @choose(measurements, noise, candidates)
   }
 }
 

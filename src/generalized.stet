@@ -14,6 +14,14 @@ import ./vector
 // orthonormal, but their patterns needn't be at right angles. If the entries are sums, then
 // `row_error` is how far rounding may have moved a row's total, which cancellation would hide.
 pub fn decompose(matrix: Matrix, roughness: Roughness, row_error: F64) -> List<Mode> fails Problem {
+  proved require roughness.baseline_count() <= matrix.width
+
+  claim succeeds or fails :overflow or fails :unseen_baseline
+  claim if succeeds { result.size == min(matrix.height(), matrix.width) }
+  claim if succeeds and every mode in result { mode.singular_value.is_finite() } {
+    svd.is_in_order(result, roughness.baseline_count())
+  }
+
   (scaled, exponent) = matrix.scaled_rows()
   (rows, positions) = largest_first(scaled)
   scale = scale_of(rows)
@@ -36,13 +44,8 @@ pub fn decompose(matrix: Matrix, roughness: Roughness, row_error: F64) -> List<M
   }
 
   add_probes(edit modes, rows)
-  for edit mode in modes {
-    mode.singular_value = mode.singular_value.ldexp(exponent)
-    mode.response = put_back(mode.response, positions)
-  }
-
   others = modes.split_off(count)
-  svd.strongest_first(modes) + svd.strongest_first(others)
+  restored(modes, exponent, positions) + restored(others, exponent, positions)
 }
 
 // A mode goes through two decompositions, a projection and running sums, and each of them rounds.
@@ -51,9 +54,39 @@ const roundings = 4.0
 // Returns the rows sorted, and where each came from. A reflection leaves the largest row's rounding
 // error in the first, where it would swamp a faint row, or give weight to a masked one.
 fn largest_first(take rows: List<List<F64>>) -> (List<List<F64>>, List<Int>) {
+  claim result.0.size == (old rows).size
+  claim every row in result.0 {
+    any given in old rows { row.size == given.size }
+  }
+
   peaks = rows.map(row => vector.peak(row))
   positions = List.filled_by(rows.size, at => at).sorted_by(at => -peaks[at])
-  (positions.map(at => replace(edit rows[at], [])), positions)
+  (positions.map(at => rows[at]), positions)
+}
+
+// Undoes the scaling and the sorting of the rows, and returns the modes strongest first.
+fn restored(take modes: List<Mode>, exponent: Int, positions: [Int]) -> List<Mode> {
+  claim result.size == (old modes).size
+  claim if every mode in result { mode.singular_value.is_finite() } {
+    svd.is_strongest_first(result)
+  }
+
+  claim if every mode in old modes { not mode.is_baseline } {
+    every mode in result { not mode.is_baseline }
+  }
+
+  claim if every mode in old modes {
+    mode.is_baseline and mode.singular_value.ldexp(exponent) != 0.0
+  } {
+    every mode in result { mode.is_baseline and mode.singular_value != 0.0 }
+  }
+
+  for edit mode in modes {
+    mode.singular_value = mode.singular_value.ldexp(exponent)
+    mode.response = put_back(mode.response, positions)
+  }
+
+  svd.strongest_first(modes)
 }
 
 fn put_back(sorted: [F64], positions: [Int]) -> List<F64> {
@@ -76,6 +109,8 @@ fn scale_of(rows: [List<F64>]) -> F64 {
 
 // Returns the modes of the matrix on baselines alone.
 fn baseline_modes(rows: [List<F64>], roughness: Roughness, cutoff: F64) -> List<Mode> {
+  claim result.size <= rows.size and every mode in result { mode.is_baseline }
+
   shapes = roughness.baselines()
   plain_modes(rows.map(row => shapes.map(shape => math.dot(row, shape)))).map(mode => Mode {
     singular_value: if mode.singular_value > cutoff { mode.singular_value } else { 0.0 },
@@ -91,6 +126,9 @@ fn rough_modes(
   baselines: [Mode],
   cutoff: F64,
 ) -> List<Mode> {
+  claim result.size == min(rows.size - baselines.size, rows[0].size - roughness.baseline_count())
+  claim every mode in result { not mode.is_baseline }
+
   (frame, _) = Frame.spanning(baselines.map(baseline => baseline.response))
   probes = probes_for(baselines, rows)
   plain_modes(rows_on_steps(rows, frame, roughness)).map(mode => {
@@ -148,6 +186,10 @@ fn probes_for(modes: [Mode], rows: [List<F64>]) -> List<List<F64>> {
 }
 
 fn add_probes(edit modes: [Mode], rows: [List<F64>]) {
+  claim every i, mode in modes {
+    identical(mode, Mode { ..(old modes)[i], probe: mode.probe })
+  }
+
   probes = probes_for(modes, rows)
   (_, coordinates) = Frame.spanning(probes)
   for i, weights in take probes {
@@ -156,5 +198,7 @@ fn add_probes(edit modes: [Mode], rows: [List<F64>]) {
 }
 
 fn plain_modes(take rows: List<List<F64>>) -> List<Mode> {
+  claim result.size == min((old rows).size, (old rows)[0].size)
+
   svd.decompose(Matrix.new(rows) catch _ { panic("sums of scaled entries can't overflow") })
 }

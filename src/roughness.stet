@@ -51,8 +51,12 @@ pub fn Roughness.signal_with(self, steps: [F64]) -> List<F64> {
 // Turns a weight for each point into a weight for each step, which gives the same measurement. So
 // this is the transpose of `signal_with`.
 pub fn Roughness.step_weights(self, weights: [F64]) -> List<F64> {
+  claim result.size == weights.size - @baseline_count()
+
   var xs = copy weights
-  for _ in 0..@order {
+  for pass in 0..@order {
+    invariant xs.size == if @wraps { weights.size } else { weights.size - pass }
+
     xs = centered(xs)
     for i in reverse 1..xs.size { xs[i - 1] += xs[i] }
     _ = xs.remove(0)
