@@ -1,13 +1,21 @@
-// Makes and uses the largest instrument that the default limit allows, which takes minutes.
-// `stet build slow/limit.stet -o tmp/limit` builds it.
+// Makes and uses the largest instrument that the default limit allows, under each penalty, which
+// takes minutes. `stet build slow/limit.stet -o tmp/limit` builds it, and `tmp/limit 2000` times
+// fewer points.
 
-import unblur { Instrument }
-
-const points = 5000
+import unblur { Instrument, Penalty }
 
 fn main() {
+  points = match Env.args() {
+    [] => 5000
+    [given, ..] => given.to_int() else panic("the argument has to be a number of points")
+  }
+
+  for penalty in Penalty.all { check(points, penalty) }
+}
+
+fn check(points: Size, penalty: Penalty) {
   started = Clock.monotonic()
-  instrument = Instrument.from_kernel([0.25, 0.5, 0.25], points, :zero)
+  instrument = Instrument.from_kernel([0.25, 0.5, 0.25], points, :zero, penalty: penalty)
   made = Clock.monotonic()
 
   truth = List.filled_by(points, i => (F64(i) / 25.0).sin())
@@ -17,5 +25,7 @@ fn main() {
     if not value.is_near(truth[i], 1e-3) { panic("point {i} is {value}, not {truth[i]}") }
   }
 
-  Console.print("Made in {made - started}, and recovered in {Clock.monotonic() - made}.")
+  Console.print(
+    "{penalty.name}: made in {made - started}, and recovered in {Clock.monotonic() - made}."
+  )
 }

@@ -1,14 +1,19 @@
-// Recovers a signal of a realistic size, with the noise level known and unknown.
+// Recovers a signal of a realistic size under each penalty, with the noise level known and unknown.
 
 import random
-import unblur { Instrument }
+import unblur { Instrument, Penalty }
 
 const points = 1000
 
 fn main() {
-  truth = List.filled_by(points, i => (F64(i) / 25.0).sin())
+  for penalty in Penalty.all { check(penalty) }
+}
+
+fn check(penalty: Penalty) {
+  baseline = if penalty == :size { 0.0 } else { 290.0 }
+  truth = List.filled_by(points, i => baseline + (F64(i) / 25.0).sin())
   kernel = List.filled_by(41, i => (-F64((i - 20) * (i - 20)) / 50.0).exp() / 12.5)
-  instrument = Instrument.from_kernel(kernel, points, :mirror)
+  instrument = Instrument.from_kernel(kernel, points, :mirror, penalty: penalty)
   var rng = random.new(1)
   measurements = instrument.measure(truth).map(x => x + 0.01 * rng.normal())
 
