@@ -11,7 +11,7 @@ These hold whether size, slope or curvature is damped.
 7. Masking a measurement gives me what deleting it and its row would, but for rounding, so long as one is left: the same outcome, damping, signal, residuals, noise, bands and blur.
 8. `from_kernel` never sets out to make a matrix above the limit, and never refuses one within it for being above it.
 9. If I add a baseline's measurements to mine, I get the same signal plus that baseline. The outcome, damping, residuals, scores, noise, deviations and blur don't change, but for rounding.
-10. A call that doesn't choose what's damped damps size, and pays nothing for the other choices.
+10. A call that doesn't choose what's damped damps size, and the other choices don't change its answers or slow it down.
 
 ## Other rules
 - The noise level is in the measurements' own unit, and is the same for all that aren't masked. It's compared with a residual, which is a root mean square too, with no hidden margin.

@@ -28,8 +28,9 @@ demo/main.stet is a longer program, which separates two spectral lines and plots
 | `Instrument.from_matrix(rows)` | Describes the smear by a row of weights for each measurement. It needn't be square. |
 | `Instrument.from_kernel(kernel, signal_size, edges)` | Describes it by what one point is smeared into. `edges` is `:zero`, `:repeat`, `:mirror`, `:wrap` or `:full` (src/kernel.stet draws them). |
 | `Instrument.from_kernel(…, max_entries: 100_000_000)` | Raises or lowers the limit on the kernel's matrix, which is 25,000,000 entries. |
+| `Instrument.from_matrix(…, penalty: :slope)`, and the same for `from_kernel` | Chooses what's damped: `:size` (the default), `:slope` or `:curvature`. |
 | `recover(measurements, noise: level)` | Uses the strongest damping whose residual stays within the level. If none does, the outcome is `:unexplained`. |
-| `recover(measurements)` | Uses the damping that cross-validation scores best, and estimates the noise. If that predicts the measurements no better than zeros do, the outcome is `:undecided`. |
+| `recover(measurements)` | Uses the damping that cross-validation scores best, and estimates the noise. If that predicts the measurements no better than the closest baseline does (zeros, if size is damped), the outcome is `:undecided`. |
 | `recover(…, dampings: [0.1, 0.01])` | Tries your dampings, in place of the 182 that run from dropping everything to damping nothing. |
 | `measure(signal)` | Smears a signal, with no noise. |
 | `pattern(index)` | Returns a component's shape. |
@@ -41,10 +42,34 @@ Bad input fails with a `Problem` that says what's wrong. Each outcome holds a `R
 |-|-|
 | `signal` | The recovered points. |
 | `bands` | For each point, the standard `deviation` that noise causes, and a 95% range from `low` to `high`. |
-| `blur` | For each point, the `width` in points that it's still blurred over, and its `own_share` in what was recovered. A width is 1 for a sharp point, w for an average of w points, and none for a point that isn't seen. |
-| `components` | Each singular component, with the `share` of it that comes through and its `fate`: `:kept` (at least 99%), `:damped` or `:dropped` (at most 1%). |
+| `blur` | For each point, the `width` in points that it's still blurred over, and its `own_share` in what was recovered. A width is 1 for a sharp point, w for an average of w points, and none for a point that isn't seen. With slope or curvature an own share can be above 1, or below 0, and a negative one has no width. |
+| `components` | Each singular component, with the `share` of it that comes through and its `fate`: `:kept` (at least 99%), `:damped` or `:dropped` (at most 1%). Those marked `is_baseline` come first, and are always kept whole. |
 | `damping`, `residual`, `noise` | The damping that was chosen, how far its signal misses the measurements, and the noise level that the bands assume. |
 | `trials` | Each damping that was tried, with its residual and its cross-validation score. |
+
+## Choosing what's damped
+At damping d, the signal minimizes the sum of the squared misses, plus d² times the sum of the squares below. A *baseline* is a signal for which that sum is 0, so it comes through untouched.
+
+| `penalty` | What's squared | Baselines | Choose it for |
+|-|-|-|-|
+| `:size` | x[i] | None | A signal that's mostly near 0, such as lines on a dark background, or points that are in no order. |
+| `:slope` | x[i+1] − x[i] | Constants | A signal that sits on a level. It bridges a gap with a straight line, and flattens a trend at the ends. |
+| `:curvature` | x[i−1] − 2x[i] + x[i+1] | Straight lines | A smooth signal on a level or a trend, such as a temperature profile. It overshoots at a sharp step. |
+
+- **Points are taken as evenly spaced and in order,** for slope and curvature. With a kernel's `:wrap` edges alone, the terms go round the ends, and then only constants are baselines.
+- **The instrument has to see every baseline.** If one is measured as all zeros but for rounding, as a constant is by a wrapping kernel that adds up to 0, making it fails with `:unseen_baseline`.
+- **A point's blur weights add up to 1** with slope or curvature, and its band includes the noise in the baseline. The patterns are unit vectors, but needn't be at right angles.
+- **On a long signal, very faint detail counts as rounding error sooner,** since the cutoff follows the strongest component (NOTES.md). For a kernel that adds up to 1 on 2,000 points, the finest detail is dropped if it's passed at under about 3e-7 with curvature, 3e-10 with slope and 4e-13 with size.
+
+These are the times at 2,000 points, from slow/limit.stet. They're from a faster machine than those in the next section.
+
+| `penalty` | Making the instrument | A recovery |
+|-|-|-|
+| `:size` | 7.4 s | 0.7 s |
+| `:slope` | 9.0 s | 1.3 s |
+| `:curvature` | 8.5 s | 1.3 s |
+
+At 5,000 points, slope and curvature each took 180 s and up to 1.5 GB to make, and 25 s to recover, where size took 154 s and 4 s.
 
 ## Reading the answer
 - **The noise level is a ceiling** on the root mean square of the errors. A sample's errors exceed their standard deviation about half the time, so allow some room: a factor of 1 + 2/√(2m) for m measurements is usually enough. If some measurements are noisier than others, divide each one and its row by its own deviation first.
@@ -57,23 +82,24 @@ Bad input fails with a `Problem` that says what's wrong. Each outcome holds a `R
 - **At that limit,** 5,000 points took 6 to 9 minutes and 1.0 GB to make, and 12 to 18 s to recover (slow/limit.stet). The other extreme, 25,000,000 weights on one point, took 4 s to make, and 2.8 GB with a recovery. For twice the points, expect four times the memory, and eight times as long or more.
 
 ## What's proved
-These hold for every call that doesn't panic (rules.stet has the terms). They're about which numbers are compared and returned. The arithmetic that gives those numbers is only tested.
+These hold for every call that doesn't panic, whichever of the three is damped (rules.stet has the terms). They're about which numbers are compared and returned. The arithmetic that gives those numbers is only tested.
 - **With a noise level,** the outcome is `:recovered` exactly when some damping that was tried has a residual within it, and then no stronger one has. Otherwise it's `:unexplained`, and holds the closest fit, or the first of several.
-- **With no noise level,** the damping is the first of those with the best score. The outcome is `:undecided` exactly when that score isn't below the root mean square of the measurements that aren't masked.
-- **What's tried:** if you give the dampings, exactly those, and otherwise the whole default list, which ends in 0. Each residual and score is worked out for its own damping, and the residual that's reported is from the signal that you get.
-- **Bands and blur** are worked out for the damping that was chosen, one of each for each point. The bands assume the level that you gave, or the chosen damping's estimate if you gave none. If the outcome is unexplained, they assume an estimate that's at least the residual. A width is clamped to between 1 and the size of the signal, and is missing exactly when the point's own share is at most 2.2e-16.
-- **Every component** of the decomposition is listed once, in order of falling singular value. Its share is from 0 to 1, and its fate matches its share at the chosen damping. One whose singular value is 0 is dropped.
+- **With no noise level,** the damping is the first of those with the best score. The outcome is `:undecided` exactly when that score isn't below the residual that's worked out for the closest baseline. If size is damped, that's the root mean square of the measurements that aren't masked.
+- **What's tried:** if you give the dampings, exactly those, and otherwise the whole default list for the strongest component that isn't a baseline, which ends in 0. Each residual and score is worked out for its own damping, and the residual that's reported is from the signal that you get.
+- **Bands and blur** are worked out for the damping that was chosen, one of each for each point. The bands assume the level that you gave, or the chosen damping's estimate if you gave none. If the outcome is unexplained, they assume an estimate that's at least the residual. A width is clamped to between 1 and the size of the signal, and is missing exactly when the point's own share is at most 2.2e-16. If size is damped, an own share is from 0 to 1.
+- **Every component** of the decomposition is listed once, with the baselines first, and each kind in order of falling singular value. There's no baseline for size, one for slope, and two for curvature unless it wraps or has a single point. A baseline is kept, with a share of 1. Any component's share is from 0 to 1, and its fate matches its share at the chosen damping. One whose singular value is 0 is dropped.
 - **Which measurements count:** those that aren't masked, or all of them if every one is. Each residual, and the limit on an unexplained outcome's estimate, is worked out from that list.
 - **The limit on a kernel's matrix:** `from_kernel` fails with `:too_many_entries` exactly when the kernel and size are good and the matrix would be above `max_entries`. The refusal holds the right two numbers, and the step that makes the matrix is never begun for one above the limit. That the default is 25,000,000 is only tested.
-- **Bad input is refused** by `from_matrix`, `from_kernel`, `measure`, `recover` and `blur_weights`, and the reason that `recover` gives for bad input is a true one. Good input within that limit can only fail with `:overflow`, or with `:noise_needed` if there's no noise level. When those two happen is only tested.
+- **Bad input is refused** by `from_matrix`, `from_kernel`, `measure`, `recover` and `blur_weights`, and the reason that `recover` gives for bad input is a true one. Good input within that limit can only fail with `:overflow`, with `:noise_needed` if there's no noise level, or with `:unseen_baseline` if slope or curvature is damped. Bad input, or a matrix above the limit, never gets that last reason. When those three happen is only tested.
 
 ## What's checked on every call
 - No number in a `Recovery`, or from `measure`, is a NaN or an infinity. It's proved that none gets past the checks. They fail with `:overflow`, except for the one on the blur, which only a bug could fail, and which panics.
 - The decomposition converges, and indexes are in range. A failure there would be a bug, and panics.
 
 ## What's only tested
-- **The decomposition** has to give back generated matrices, and the cutoff for a singular value of 0 is tested to the last bit, with masked measurements and without.
-- **Signals, residuals, shares, scores, noise estimates, bands and blur** are compared with a closed form, for a kernel that wraps around, at dampings from the strongest to the weakest. All but the shares are also compared with plain versions that use no singular values, on generated matrices at moderate dampings. Simulated noise has to stay inside the bands 95% of the time. With more measurements than points, an unexplained outcome's estimate has to give the true variance on average.
+- **The decomposition** has to give back generated matrices, and the cutoff for a singular value of 0 is tested to the last bit, with masked measurements and without. For slope and curvature, each pattern has to have the measurements and the roughness that its singular value says, and the number above 0 has to be the rank of a generated matrix.
+- **Adding a baseline's measurements** adds that baseline to the signal, and changes nothing else. Blur weights add up to 1, and a damping of 0 gives the least rough of the closest fits.
+- **Signals, residuals, shares, scores, noise estimates, bands and blur** are compared with a closed form, for a kernel that wraps around, at dampings from the strongest to the weakest. All but the shares are also compared with plain versions that use no singular values, on generated matrices at moderate dampings. Both comparisons cover all three penalties. With size damped, simulated noise has to stay inside the bands 95% of the time, and with more measurements than points, an unexplained outcome's estimate has to give the true variance on average.
 - **Masking a measurement** gives the outcome, damping, signal, residuals, scores, noise, bands and blur that deleting it would, on generated matrices. Where dampings tie but for rounding, as closest fits often do, the two may pick different ones.
 - **Kernels** are compared with a plain convolution, for each kind of edge.
 - **The default dampings'** number and spacing, and which dampings have a score.

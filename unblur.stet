@@ -45,7 +45,7 @@ pub data Recovery {
   // These two have an item for each point of the signal.
   bands: List<Band>,
   blur: List<Blur>,
-  // Every component, from the one that the instrument passes best to the one that it passes worst.
+  // Every component, with any baselines first, and each kind in order of falling singular value.
   components: List<Component>,
   // The damping that was chosen, in the unit of the matrix's entries.
   damping: F64,
@@ -181,8 +181,8 @@ pub fn Instrument.measure(self, signal: [F64]) -> List<F64> fails Problem {
 // the one that cross-validation scores best. A measurement is masked if it and its whole row are 0,
 // and then it counts for nothing.
 //
-// Unless you give the `dampings` to try, they run from one that drops every component down to none
-// at all, with ten to each power of ten.
+// Unless you give the `dampings` to try, they run from one that drops every component but the
+// baselines down to none at all, with ten to each power of ten.
 pub fn Instrument.recover(
   self,
   measurements: [F64],
