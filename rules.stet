@@ -59,10 +59,17 @@ spec fn tries_exactly(trials: [Trial], dampings: [F64]) -> Bool {
   trials.size == dampings.size and every i in 0..trials.size { trials[i].damping == dampings[i] }
 }
 
-spec fn Instrument.accepts(self, measurements: [F64], noise: F64?, dampings: [F64]?) -> Bool {
+spec fn Instrument.accepts(
+  self,
+  measurements: [F64],
+  noise: F64?,
+  dampings: [F64]?,
+  floor: F64?,
+) -> Bool {
   measurements.size == @matrix.rows.size
     and (every value in measurements { value.is_finite() })
     and (if noise is some(level) { level.is_finite() and level >= 0.0 })
+    and (if floor is some(lowest) { lowest.is_finite() })
     and if dampings is some(given) {
       given.size >= 1 and every damping in given { damping.is_finite() and damping >= 0.0 }
     }
@@ -75,6 +82,7 @@ spec fn Instrument.is_true_reason(
   measurements: [F64],
   noise: F64?,
   dampings: [F64]?,
+  floor: F64?,
 ) -> Bool {
   match reason {
     :wrong_size(:measurements, sizes) => sizes.expected == @matrix.rows.size
@@ -87,7 +95,10 @@ spec fn Instrument.is_true_reason(
     :bad_damping(value) => not (value.is_finite() and value >= 0.0)
       and dampings is some(given)
       and any damping in given { identical(damping, value) }
-    :noise_needed | :overflow => @accepts(measurements, noise, dampings)
+    :bad_floor => floor is some(lowest)
+      and not lowest.is_finite()
+      and @accepts(measurements, noise, dampings, none)
+    :noise_needed | :overflow => @accepts(measurements, noise, dampings, floor)
     else => false
   }
 }
@@ -126,6 +137,10 @@ spec fn Instrument.has_baselines_for(self, penalty: Penalty, wraps: Bool) -> Boo
     :slope => 1
     :curvature => if wraps or @matrix.width == 1 { 1 } else { 2 }
   }
+}
+
+spec fn Instrument.signal_for(self, measurements: [F64], damping: F64, floor: F64?) -> List<F64> {
+  raise_all(@damped_signal(measurements, damping), floor)
 }
 
 spec fn Instrument.validation_for(self, measurements: [F64], damping: F64) -> Validation? {

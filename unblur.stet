@@ -7,11 +7,12 @@ part rules
 import ./src/choice
 import ./src/components
 import ./src/damping { ladder }
+import ./src/floor { points_below, raise_all }
 import ./src/generalized
 import ./src/inversion
 import ./src/kernel as kernels
 import ./src/matrix { Matrix, is_finite_rectangle }
-import ./src/problem { check_damping, check_no_overflow, check_noise, check_numbers }
+import ./src/problem { check_damping, check_floor, check_no_overflow, check_noise, check_numbers }
 import ./src/quality
 import ./src/roughness { Roughness }
 import ./src/svd { Mode }
@@ -57,6 +58,8 @@ pub data Recovery {
   noise: F64,
   // Every damping that was tried, in the order that they were given.
   trials: List<Trial>,
+  // The positions of the points that were raised to the floor, from 0 and in rising order.
+  raised: List<Int> = [],
 }
 
 // Returns the recovery that the outcome holds, whether or not it can be trusted.
@@ -183,19 +186,25 @@ pub fn Instrument.measure(self, signal: [F64]) -> List<F64> fails Problem {
 //
 // Unless you give the `dampings` to try, they run from one that drops every component but the
 // baselines down to none at all, with ten to each power of ten.
+//
+// Each point that would be below the `floor` is raised to it. Residuals are those of the raised
+// signals, so with a noise level, a floor can change the damping and the outcome.
 pub fn Instrument.recover(
   self,
   measurements: [F64],
   noise: F64? = none,
   dampings: [F64]? = none,
+  floor: F64? = none,
 ) -> Outcome fails Problem {
-  claim if @accepts(measurements, noise, dampings) {
+  claim if @accepts(measurements, noise, dampings, floor) {
     succeeds or fails :overflow or (fails :noise_needed and noise is none)
   } else {
     fails
   }
 
-  claim if fails problem { @is_true_reason(problem, measurements, noise, dampings) }
+  claim if fails problem {
+    @is_true_reason(problem, measurements, noise, dampings, floor)
+  }
 
   claim if succeeds and noise is some(level) {
     follows_noise_level(result, level, @matrix.unmasked(measurements).size)
@@ -226,14 +235,15 @@ pub fn Instrument.recover(
 
   claim if succeeds {
     every trial in result.best_effort().trials {
-      trial.residual == @matrix.residual(used.signal_for(measurements, trial.damping), measurements)
+      trial.residual
+        == @matrix.residual(used.signal_for(measurements, trial.damping, floor), measurements)
     }
   }
 
   claim if succeeds {
     identical(
       result.best_effort().signal,
-      used.signal_for(measurements, result.best_effort().damping),
+      used.signal_for(measurements, result.best_effort().damping, floor),
     )
   }
 
@@ -251,7 +261,7 @@ pub fn Instrument.recover(
     identical(found.blur, quality.blur(used.modes, found.damping, @signal_size()))
       and identical(
         found.bands,
-        quality.bands(used.modes, found.damping, found.noise, found.signal),
+        quality.bands(used.modes, found.damping, found.noise, found.signal, floor),
       )
   }
 
@@ -264,9 +274,10 @@ pub fn Instrument.recover(
   check_numbers(:measurements, measurements, @measurement_count())
   if noise is some(level) { check_noise(level) }
   candidates = @candidates(dampings)
+  if floor is some(lowest) { check_floor(lowest) }
   match @without_faint_modes(measurements) {
-    some(coarser) => coarser.choose(measurements, noise, candidates)
-    none => @choose(measurements, noise, candidates)
+    some(coarser) => coarser.choose(measurements, noise, candidates, floor)
+    none => @choose(measurements, noise, candidates, floor)
   }
 }
 
@@ -334,11 +345,12 @@ fn Instrument.baseline_residual(self, measurements: [F64]) -> F64 {
   validation.baseline_residual(@matrix, @modes[..@baseline_count], measurements)
 }
 
-fn Instrument.signal_for(self, measurements: [F64], damping: F64) -> List<F64> {
+// Returns the signal before any point is raised to a floor.
+fn Instrument.damped_signal(self, measurements: [F64], damping: F64) -> List<F64> {
   inversion.signal(@modes, inversion.amplitudes(@modes, measurements), damping, @signal_size())
 }
 
-fn Instrument.try_dampings(self, measurements: [F64], dampings: [F64]) -> List<Trial>
+fn Instrument.try_dampings(self, measurements: [F64], dampings: [F64], floor: F64?) -> List<Trial>
     fails Problem {
   proved require every damping in dampings { damping.is_finite() }
 
@@ -349,7 +361,8 @@ fn Instrument.try_dampings(self, measurements: [F64], dampings: [F64]) -> List<T
 
   claim if succeeds {
     every trial in result {
-      trial.residual == @matrix.residual(@signal_for(measurements, trial.damping), measurements)
+      trial.residual
+        == @matrix.residual(@signal_for(measurements, trial.damping, floor), measurements)
     }
   }
 
@@ -363,9 +376,14 @@ fn Instrument.try_dampings(self, measurements: [F64], dampings: [F64]) -> List<T
   unmasked = @matrix.unmasked(measurements)
   var trials = List<Trial>()
   for damping in dampings {
+    damped = @damped_signal(measurements, damping)
+
+    // An infinite point shows in the residual, unless it's raised first.
+    if floor is not none { check_no_overflow(damped) }
+
     // The modes would give the residual more cheaply, but only as it would be without rounding.
     // Weak damping magnifies that until the signal misses by far more.
-    residual = @matrix.residual_at(unmasked, @signal_for(measurements, damping), measurements)
+    residual = @matrix.residual_at(unmasked, raise_all(damped, floor), measurements)
     if not residual.is_finite() { fail :overflow }
 
     judged = evidence.validate(damping)
@@ -376,14 +394,19 @@ fn Instrument.try_dampings(self, measurements: [F64], dampings: [F64]) -> List<T
   trials
 }
 
-fn Instrument.choose(self, measurements: [F64], noise: F64?, dampings: [F64]) -> Outcome
-    fails Problem {
+fn Instrument.choose(
+  self,
+  measurements: [F64],
+  noise: F64?,
+  dampings: [F64],
+  floor: F64?,
+) -> Outcome fails Problem {
   proved require dampings.size >= 1 and every damping in dampings { damping.is_finite() }
 
-  trials = @try_dampings(measurements, dampings)
+  trials = @try_dampings(measurements, dampings, floor)
   match noise {
-    some(level) => @choose_by_residual(measurements, trials, level)
-    none => @choose_by_validation(measurements, trials)
+    some(level) => @choose_by_residual(measurements, trials, level, floor)
+    none => @choose_by_validation(measurements, trials, floor)
   }
 }
 
@@ -392,24 +415,29 @@ fn Instrument.choose_by_residual(
   measurements: [F64],
   trials: List<Trial>,
   noise: F64,
+  floor: F64?,
 ) -> Outcome fails Problem {
   proved require trials.size >= 1 and choice.are_finite(trials)
 
   if choice.strongest_within(trials, noise) is some(at) {
-    return :recovered(@recovery(measurements, trials, at, noise))
+    return :recovered(@recovery(measurements, trials, at, noise, floor))
   }
 
   at = choice.closest(trials)
   estimate = choice.noise_behind(trials[at], @matrix.unmasked(measurements).size)
-  :unexplained(@recovery(measurements, trials, at, estimate))
+  :unexplained(@recovery(measurements, trials, at, estimate, floor))
 }
 
-fn Instrument.choose_by_validation(self, measurements: [F64], trials: List<Trial>) -> Outcome
-    fails Problem {
+fn Instrument.choose_by_validation(
+  self,
+  measurements: [F64],
+  trials: List<Trial>,
+  floor: F64?,
+) -> Outcome fails Problem {
   proved require choice.are_finite(trials)
 
   (at, best) = choice.best_validated(trials) else fail :noise_needed
-  recovery = @recovery(measurements, trials, at, best.noise)
+  recovery = @recovery(measurements, trials, at, best.noise, floor)
   if best.score < @baseline_residual(measurements) {
     :recovered(recovery)
   } else {
@@ -423,22 +451,26 @@ fn Instrument.recovery(
   take trials: List<Trial>,
   chosen: Int,
   noise: F64,
+  floor: F64?,
 ) -> Recovery fails Problem {
   claim succeeds or fails :overflow
 
   Trial { damping, residual, .. } = trials[chosen]
   amplitudes = inversion.amplitudes(@modes, measurements)
-  signal = @signal_for(measurements, damping)
+  damped = @damped_signal(measurements, damping)
   check_no_overflow(amplitudes)
-  check_no_overflow(signal)
+  check_no_overflow(damped)
+  raised = points_below(damped, floor)
+  signal = raise_all(damped, floor)
   Recovery {
     signal,
-    bands: quality.bands(@modes, damping, noise, signal),
+    bands: quality.bands(@modes, damping, noise, signal, floor),
     blur: quality.blur(@modes, damping, @signal_size()),
     components: components.list(@modes, amplitudes, damping),
     damping,
     residual,
     noise,
     trials,
+    raised,
   }
 }

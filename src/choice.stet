@@ -6,7 +6,8 @@ import ./validation { Validation }
 // A damping that was tried.
 pub data Trial {
   damping: F64,
-  // The root mean square by which this damping's signal misses the unmasked measurements.
+  // The root mean square by which this damping's signal, raised to any floor, misses the unmasked
+  // measurements.
   residual: F64,
   // This is none if the damping would fit any measurements exactly.
   validation: Validation?,

@@ -18,6 +18,7 @@ pub type Problem =
   | too_many_points(Int)
   | too_many_entries(Entries)
   | unseen_baseline
+  | bad_floor
 
 pub data Sizes { expected: Int, given: Int }
 
@@ -42,6 +43,7 @@ Problem is Shown {
       :too_many_entries(entries) =>
         "the matrix needs {entries.needed} entries, and max_entries is {entries.limit}"
       :unseen_baseline => "a baseline is measured as all zeros, so it can't be left undamped"
+      :bad_floor => "the floor has to be a finite number"
     }
   }
 }
@@ -62,6 +64,10 @@ pub fn check_noise(noise: F64) fails Problem {
 
 pub fn check_damping(damping: F64) fails Problem {
   if not (damping.is_finite() and damping >= 0.0) { fail :bad_damping(damping) }
+}
+
+pub fn check_floor(floor: F64) fails Problem {
+  if not floor.is_finite() { fail :bad_floor }
 }
 
 // Finite input can still lead to a result that no float can hold.

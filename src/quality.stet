@@ -2,6 +2,7 @@
 // is.
 
 import math
+import ./floor { raise }
 import ./inversion { undo }
 import ./problem { Problem }
 import ./svd { Mode }
@@ -12,7 +13,8 @@ import ./vector
 pub data Band {
   // The standard deviation, if the measurements' errors are independent and equally large.
   deviation: F64,
-  // These are 1.96 deviations to each side of the point, which covers 95% of Gaussian noise.
+  // These are 1.96 deviations to each side of the point, which covers 95% of Gaussian noise. The
+  // low end stops at the floor, if there is one.
   low: F64,
   high: F64,
 }
@@ -42,7 +44,8 @@ pub spec fn is_possible(blur: Blur, size: Size) -> Bool {
 
 const deviations_for_95_percent = 1.96
 
-pub fn bands(modes: [Mode], damping: F64, noise: F64, signal: [F64]) -> List<Band> fails Problem {
+pub fn bands(modes: [Mode], damping: F64, noise: F64, signal: [F64], floor: F64?) -> List<Band>
+    fails Problem {
   claim succeeds or fails :overflow
   claim if succeeds {
     result.size == signal.size and every band in result { is_finite(band) }
@@ -55,7 +58,7 @@ pub fn bands(modes: [Mode], damping: F64, noise: F64, signal: [F64]) -> List<Ban
     parts = List.filled_by(modes.size, i => by_mode[i] * modes[i].pattern[point])
     deviation = vector.length(parts)
     reach = deviations_for_95_percent * deviation
-    band = Band { deviation, low: value - reach, high: value + reach }
+    band = Band { deviation, low: raise(value - reach, floor), high: value + reach }
     if not (band.low.is_finite() and band.high.is_finite()) { fail :overflow }
     bands.push(band)
   }

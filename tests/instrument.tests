@@ -33,6 +33,7 @@ test sentence {
   :ragged_row(2)                => "row 2 of the matrix isn't as long as the first"
   :bad_noise                    => "the noise level has to be a finite number that isn't negative"
   :bad_damping(-0.5)            => "a damping has to be a finite number that isn't negative, not -0.5"
+  :bad_floor                    => "the floor has to be a finite number"
   :noise_needed                 => "these dampings fit any measurements exactly, so they need a noise level"
   :no_such_point(7)             => "the signal has no point 7"
   :overflow                     => "a result is too large for a float, so try other units"
