@@ -19,19 +19,22 @@ fn check_baseline_changes_nothing(
   measurements: [F64],
   noise: F64?,
   dampings: [F64]?,
+  floor: F64? = none,
 ) {
   added = instrument.measure(baseline)
-  plain = instrument.recover(measurements, noise, dampings)
-  raised =
-    instrument.recover(List.filled_by(added.size, i => measurements[i] + added[i]), noise, dampings)
-  expect (raised is :recovered(_)) == (plain is :recovered(_))
+  plain = instrument.recover(measurements, noise, dampings, floor)
+  sums = List.filled_by(added.size, i => measurements[i] + added[i])
+  moved = instrument.recover(sums, noise, dampings, floor.map(lowest => lowest + baseline[0]))
+  expect (moved is :recovered(_)) == (plain is :recovered(_))
 
-  (found, expected) = (raised.best_effort(), plain.best_effort())
+  (found, expected) = (moved.best_effort(), plain.best_effort())
   expect found.damping == expected.damping and found.blur == expected.blur
+  expect found.raised == expected.raised
   expect agrees(found.residual, expected.residual) and agrees(found.noise, expected.noise)
   for point, value in expected.signal {
     expect agrees(found.signal[point], value + baseline[point])
     expect agrees(found.bands[point].deviation, expected.bands[point].deviation)
+    expect agrees(found.bands[point].low, expected.bands[point].low + baseline[point])
   }
 
   for i, trial in expected.trials {
@@ -59,6 +62,22 @@ test "adding a baseline's measurements adds that baseline, and changes nothing e
       check_baseline_changes_nothing(instrument, line(width, penalty, false), measurements, noise, [
         damping,
       ])
+    }
+  }
+}
+
+test "adding a constant baseline and moving the floor with it changes nothing else" (
+  spare: Side,
+  width: Side,
+  seed: u16,
+) {
+  penalty = each(Penalty.slope, Penalty.curvature)
+  instrument = Instrument.from_matrix(sample_rows(:dense, 2 + spare, width, seed), penalty)
+  measurements = model.noise(2 + spare, Int(seed) + 1)
+  (constant, floor) = (List.filled(width, 290.1), each(-0.3, 0.2))
+  for noise in [none, some(0.1), some(1.5)] {
+    for damping in [1e6, 1.0, 0.01] {
+      check_baseline_changes_nothing(instrument, constant, measurements, noise, [damping], floor)
     }
   }
 }

@@ -84,7 +84,7 @@ fn check_same_answer(masked: Outcome, deleted: Outcome) {
   expect (masked is :unexplained(_)) == (deleted is :unexplained(_))
 
   (found, expected) = (masked.best_effort(), deleted.best_effort())
-  expect found.damping == expected.damping
+  expect found.damping == expected.damping and found.raised == expected.raised
   expect agrees(found.residual, expected.residual) and agrees(found.noise, expected.noise)
   for i, trial in expected.trials { expect agrees(found.trials[i].residual, trial.residual) }
   for point, value in expected.signal {
@@ -157,6 +157,28 @@ test "masking gives what deleting would with slope and curvature too" (
       check_same_answer(outcome, expected)
       expect outcome.best_effort().components.size == min(height + blanks, width)
       expect outcome.best_effort().components.count(each => each.singular_value > 0.0) <= height
+    }
+  }
+}
+
+test "masking gives what deleting would with a floor too" (
+  spare: Side,
+  width: Side,
+  blanks: Side,
+  seed: u16,
+) {
+  (penalty, floor) = (each(Penalty.all), each(-0.3, 0.2))
+  rows = sample_rows(:dense, 2 + spare, width, seed)
+  measurements = model.noise(2 + spare, Int(seed) + 1)
+  (masked_rows, masked_measurements) = with_blanks(rows, measurements, blanks, seed)
+  masked = Instrument.from_matrix(masked_rows, penalty)
+  deleted = Instrument.from_matrix(rows, penalty)
+  for noise in [none, some(0.1), some(1.5)] {
+    for damping in [4.0, 0.5, 0.01] {
+      check_same_answer(
+        masked.recover(masked_measurements, noise, [damping], floor),
+        deleted.recover(measurements, noise, [damping], floor),
+      )
     }
   }
 }

@@ -69,6 +69,8 @@ pub fn residual_maker(
   maker
 }
 
+pub fn raised_to(floor: F64, xs: [F64]) -> List<F64> { xs.map(x => max(x, floor)) }
+
 pub fn sum_of_squares(xs: [F64]) -> F64 { times([copy xs], xs)[0] }
 
 // Returns the root mean square of the differences.

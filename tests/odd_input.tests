@@ -125,6 +125,31 @@ test "any floats at all are refused or answered, with no panic" (
   check_finite(outcome.best_effort())
 }
 
+test "any floor at all is kept to, or refused with a true reason" (
+  texture: Texture,
+  height: Side,
+  width: Side,
+  seed: u16,
+  floor: F64,
+) {
+  instrument = Instrument.from_matrix(sample_rows(texture, height, width, seed))
+  measurements = model.noise(height, Int(seed) + 1)
+  outcome = instrument.recover(measurements, each(some(0.5), none), floor: floor) catch problem {
+    expect if floor.is_finite() {
+      problem is :overflow and floor > 1e250
+    } else {
+      problem is :bad_floor
+    }
+
+    return
+  }
+
+  found = outcome.best_effort()
+  check_finite(found)
+  expect floor.is_finite() and found.signal.all(x => x >= floor)
+  expect found.bands.all(band => floor <= band.low <= band.high)
+}
+
 test "one damping that overflows fails the call, though another would be chosen" {
   instrument = Instrument.from_matrix([[1.0, 0.0], [0.0, 1e-10]])
   noise = each(some(1e301), none)
