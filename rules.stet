@@ -49,6 +49,27 @@ spec fn has_best_score(found: Recovery, baseline_residual: F64, beats_baseline: 
   }
 }
 
+spec fn is_never_below(found: Recovery, floor: F64) -> Bool {
+  (every value in found.signal { value >= floor })
+    and every band in found.bands { band.low >= floor and band.high >= floor }
+}
+
+// A point that the damping puts below the floor is at it, and the others are untouched. Exactly
+// those that changed are listed, in rising order.
+spec fn follows_floor(found: Recovery, damped: [F64], floor: F64?) -> Bool {
+  found.signal.size == damped.size
+    and (every point, value in damped {
+      if floor is some(lowest) and value < lowest {
+        identical(found.signal[point], lowest)
+      } else {
+        identical(found.signal[point], value)
+      }
+    })
+    and (every point, value in damped { found.raised.has(point) == (found.signal[point] != value) })
+    and (every point in found.raised { 0 <= point < damped.size })
+    and every i in 1..found.raised.size { found.raised[i - 1] < found.raised[i] }
+}
+
 spec fn was_tried(found: Recovery) -> Bool {
   any trial in found.trials {
     trial.damping == found.damping and trial.residual == found.residual

@@ -228,6 +228,18 @@ pub fn Instrument.recover(
   spec used = @without_faint_modes(measurements) else self
   claim if succeeds { used.is_sound(result.best_effort()) }
 
+  claim if succeeds and floor is some(lowest) { is_never_below(result.best_effort(), lowest) }
+  claim if succeeds {
+    found = result.best_effort()
+    follows_floor(found, used.damped_signal(measurements, found.damping), floor)
+  }
+
+  claim if succeeds {
+    every point, band in result.best_effort().bands {
+      quality.surrounds(band, result.best_effort().signal[point], floor)
+    }
+  }
+
   // The residuals that the rules judge are really those of the signals.
   claim if succeeds {
     result.best_effort().residual == @matrix.residual(result.best_effort().signal, measurements)
@@ -454,6 +466,17 @@ fn Instrument.recovery(
   floor: F64?,
 ) -> Recovery fails Problem {
   claim succeeds or fails :overflow
+  claim if succeeds and floor is some(lowest) and lowest.is_finite() {
+    is_never_below(result, lowest)
+  }
+
+  claim if succeeds {
+    follows_floor(result, @damped_signal(measurements, result.damping), floor)
+  }
+
+  claim if succeeds {
+    every value in result.signal { value.is_finite() }
+  }
 
   Trial { damping, residual, .. } = trials[chosen]
   amplitudes = inversion.amplitudes(@modes, measurements)

@@ -6,12 +6,21 @@ pub fn raise(value: F64, floor: F64?) -> F64 {
 }
 
 pub fn raise_all(take signal: List<F64>, floor: F64?) -> List<F64> {
+  claim result.size == (old signal).size
+  claim every point, value in old signal { identical(result[point], raise(value, floor)) }
+
   if floor is none { return signal }
   signal.map(value => raise(value, floor))
 }
 
 // Returns the positions of the points that would be raised, in rising order.
 pub fn points_below(signal: [F64], floor: F64?) -> List<Int> {
+  claim every point in result { 0 <= point < signal.size }
+  claim every i in 1..result.size { result[i - 1] < result[i] }
+  claim every point, value in signal {
+    result.has(point) == (floor is some(lowest) and value < lowest)
+  }
+
   lowest = floor else return []
   var points = List<Int>()
   for point, value in signal {

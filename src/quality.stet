@@ -34,6 +34,14 @@ pub spec fn is_finite(band: Band) -> Bool {
   band.deviation.is_finite() and band.low.is_finite() and band.high.is_finite()
 }
 
+// The band reaches 1.96 deviations to each side of the value, but stops at the floor.
+pub spec fn surrounds(band: Band, value: F64, floor: F64?) -> Bool {
+  low = value - 1.96 * band.deviation
+  band.high == value + 1.96 * band.deviation
+    and band.high >= value
+    and band.low == if floor is some(lowest) and low < lowest { lowest } else { low }
+}
+
 // No point is sharper than sharp, and only one whose own share is at most 2^-52 has no width.
 pub spec fn is_possible(blur: Blur, size: Size) -> Bool {
   blur.own_share.is_finite() and match blur.width {
@@ -49,6 +57,10 @@ pub fn bands(modes: [Mode], damping: F64, noise: F64, signal: [F64], floor: F64?
   claim succeeds or fails :overflow
   claim if succeeds {
     result.size == signal.size and every band in result { is_finite(band) }
+  }
+
+  claim if succeeds {
+    every point, band in result { surrounds(band, signal[point], floor) }
   }
 
   // The noise in different modes is uncorrelated, so its variances add.

@@ -4,6 +4,8 @@ import math
 
 // Returns the largest magnitude, or 0 for an empty list. It's NaN if any item is.
 pub fn peak(xs: [F64]) -> F64 {
+  claim result >= 0.0 or result.is_nan()
+
   var largest = 0.0
   for x in xs {
     if x.abs() > largest or x.is_nan() { largest = x.abs() }
@@ -21,7 +23,11 @@ pub fn root_mean_square(xs: [F64]) -> F64 {
   scale * (squares / F64(xs.size)).sqrt()
 }
 
-pub fn length(xs: [F64]) -> F64 { root_mean_square(xs) * F64(xs.size).sqrt() }
+pub fn length(xs: [F64]) -> F64 {
+  claim result >= 0.0 or result.is_nan()
+
+  root_mean_square(xs) * F64(xs.size).sqrt()
+}
 
 pub fn find_not_finite(xs: [F64]) -> Int? { xs.find_where(x => not x.is_finite()) }
 
