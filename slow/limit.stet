@@ -25,7 +25,11 @@ fn check(points: Size, penalty: Penalty) {
     if not value.is_near(truth[i], 1e-3) { panic("point {i} is {value}, not {truth[i]}") }
   }
 
-  Console.print(
-    "{penalty.name}: made in {made - started}, and recovered in {Clock.monotonic() - made}."
-  )
+  recovered = Clock.monotonic()
+  Console.print("{penalty.name}: made in {made - started}, and recovered in {recovered - made}.")
+
+  outcome = instrument.recover(instrument.measure(truth), 1e-9, floor: 0.0)
+  :unexplained(closest) = outcome else panic("a raised signal can't fit these measurements")
+  if closest.signal.any(value => value < 0.0) { panic("a point is below the floor") }
+  Console.print("With a floor, a recovery took {Clock.monotonic() - recovered}.")
 }

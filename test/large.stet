@@ -1,7 +1,8 @@
-// Recovers a signal of a realistic size under each penalty, with the noise level known and unknown.
+// Recovers a signal of a realistic size under each penalty, with the noise level known and unknown,
+// and with a floor.
 
 import random
-import unblur { Instrument, Penalty }
+import unblur { Instrument, Outcome, Penalty }
 
 const points = 1000
 
@@ -32,4 +33,15 @@ fn check(penalty: Penalty) {
       }
     }
   }
+
+  check_floor(instrument.recover(measurements, 0.011, floor: baseline), baseline)
+}
+
+// Half of the true signal is below this floor, so no raised signal can fit.
+fn check_floor(outcome: Outcome, floor: F64) {
+  :unexplained(found) = outcome else panic("a signal that was raised so far still fits")
+  if found.signal.any(value => value < floor) { panic("a point is below the floor") }
+  if found.bands.any(band => band.low < floor) { panic("a band is below the floor") }
+  if found.raised.size < points / 3 { panic("only {found.raised.size} points were raised") }
+  if found.residual < 0.4 { panic("a residual of {found.residual} ignores the floor") }
 }
