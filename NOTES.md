@@ -1,7 +1,7 @@
 # Notes
 
 ## Open questions
-- **Should a floor be able to change the damping and the outcome?** The ticket doesn't say, and rules 1 and 2 are about the signal that I get. So each damping's residual is that of its signal after it's raised. With a noise level, a floor can then pick another damping, or leave the measurements unexplained, where raising the points by hand would have hidden the miss.
+- **Should a floor be able to change the damping and the outcome?** The ticket doesn't say, and rules 1 and 2 are about the signal that I get. So each damping's residual is that of its signal after it's raised. With a noise level, a floor can then pick another damping, or leave the measurements unexplained, where raising the points by hand would have hidden the miss. That's common for sharp peaks with little noise.
 - **Should an unexplained outcome's bands ignore the floor too?** The ticket says that deviations take no account of it. But these assume a noise of at least the residual, and a raised signal that misses widely could otherwise get bands of no width, against rule 4. So that one noise follows the raised signal's residual.
 
 ## Rules that must always hold

@@ -32,6 +32,7 @@ demo/main.stet is a longer program, which separates two spectral lines and plots
 | `recover(measurements, noise: level)` | Uses the strongest damping whose residual stays within the level. If none does, the outcome is `:unexplained`. |
 | `recover(measurements)` | Uses the damping that cross-validation scores best, and estimates the noise. If that predicts the measurements no better than the closest baseline does (zeros, if size is damped), the outcome is `:undecided`. |
 | `recover(…, dampings: [0.1, 0.01])` | Tries your dampings, in place of the 182 that run from dropping everything to damping nothing. |
+| `recover(…, floor: 0.0)` | Raises each point that would be below the floor to it. There's none by default. |
 | `measure(signal)` | Smears a signal, with no noise. |
 | `pattern(index)` | Returns a component's shape. |
 | `blur_weights(point, damping)` | Returns how much of each true point is in one recovered point. |
@@ -41,6 +42,7 @@ Bad input fails with a `Problem` that says what's wrong. Each outcome holds a `R
 | Field | What it holds |
 |-|-|
 | `signal` | The recovered points. |
+| `raised` | The positions of the points that were raised to the floor, from 0 and in rising order. |
 | `bands` | For each point, the standard `deviation` that noise causes, and a 95% range from `low` to `high`. |
 | `blur` | For each point, the `width` in points that it's still blurred over, and its `own_share` in what was recovered. A width is 1 for a sharp point, w for an average of w points, and none for a point that isn't seen. With slope or curvature an own share can be above 1, or below 0, and a negative one has no width. |
 | `components` | Each singular component, with the `share` of it that comes through and its `fate`: `:kept` (at least 99%), `:damped` or `:dropped` (at most 1%). Those marked `is_baseline` come first, and are always kept whole. |
@@ -71,6 +73,15 @@ These are the times at 2,000 points, from slow/limit.stet. They're from a faster
 
 At 5,000 points, slope and curvature each took 180 s and up to 1.5 GB to make, and 25 s to recover, where size took 154 s and 4 s.
 
+## Giving a floor
+A floor is in the signal's own unit, and works with a noise level or without, whatever is damped. It can be any finite number. A NaN or an infinity fails with `:bad_floor`.
+
+- **Each point that would be below it is raised to it exactly,** and listed in `raised`. The other points keep the values that the damping gives them, and aren't fitted again.
+- **A band** reaches 1.96 deviations to each side of the point as you get it, but its low end stops at the floor, even if the point wasn't raised.
+- **A damping's components, score, noise estimate, deviations and blur take no account of the floor.** So with no noise level, it changes neither the damping nor the outcome.
+- **Every residual is that of the raised signal.** So with a noise level, a floor can change the damping, or make the outcome `:unexplained`. That outcome's bands still assume a noise of at least its residual, which is the one way that a floor changes a damping's deviations.
+- **Expect `:unexplained` for sharp peaks with little noise,** since the dips beside them were part of the fit. The demo's spectrum has noise of 0.002, and with a floor of 0 its closest fit misses by about 0.005. `best_effort()` returns that signal, which keeps to the floor too.
+
 ## Reading the answer
 - **The noise level is a ceiling** on the root mean square of the errors. A sample's errors exceed their standard deviation about half the time, so allow some room: a factor of 1 + 2/√(2m) for m measurements is usually enough. If some measurements are noisier than others, divide each one and its row by its own deviation first.
 - **To mask a bad measurement,** set it and its row to 0. It then counts for nothing, as if you had deleted it. The noise level, the m above and every residual are about the other measurements alone.
@@ -82,15 +93,16 @@ At 5,000 points, slope and curvature each took 180 s and up to 1.5 GB to make, a
 - **At that limit,** 5,000 points took 6 to 9 minutes and 1.0 GB to make, and 12 to 18 s to recover (slow/limit.stet). The other extreme, 25,000,000 weights on one point, took 4 s to make, and 2.8 GB with a recovery. For twice the points, expect four times the memory, and eight times as long or more.
 
 ## What's proved
-These hold for every call that doesn't panic, whichever of the three is damped (rules.stet has the terms). They're about which numbers are compared and returned. The arithmetic that gives those numbers is only tested.
+These hold for every call that doesn't panic, whichever of the three is damped, with a floor or without (rules.stet has the terms). They're about which numbers are compared and returned. The arithmetic that gives those numbers is only tested.
 - **With a noise level,** the outcome is `:recovered` exactly when some damping that was tried has a residual within it, and then no stronger one has. Otherwise it's `:unexplained`, and holds the closest fit, or the first of several.
 - **With no noise level,** the damping is the first of those with the best score. The outcome is `:undecided` exactly when that score isn't below the residual that's worked out for the closest baseline. If size is damped, that's the root mean square of the measurements that aren't masked.
 - **What's tried:** if you give the dampings, exactly those, and otherwise the whole default list for the strongest component that isn't a baseline, which ends in 0. Each residual and score is worked out for its own damping, and the residual that's reported is from the signal that you get.
-- **Bands and blur** are worked out for the damping that was chosen, one of each for each point. The bands assume the level that you gave, or the chosen damping's estimate if you gave none. If the outcome is unexplained, they assume an estimate that's at least the residual. A width is clamped to between 1 and the size of the signal, and is missing exactly when the point's own share is at most 2.2e-16. If size is damped, an own share is from 0 to 1.
+- **No point, and no end of a band, is below the floor,** whatever the outcome. A point that the chosen damping puts below it is exactly at it, and the others are untouched. `raised` lists just the points that changed, in rising order, and so none if there's no floor.
+- **Bands and blur** are worked out for the damping that was chosen, one of each for each point. A band reaches 1.96 deviations to each side of the point that you get, but stops at the floor. The bands assume the level that you gave, or the chosen damping's estimate if you gave none. If the outcome is unexplained, they assume an estimate that's at least the residual. A width is clamped to between 1 and the size of the signal, and is missing exactly when the point's own share is at most 2.2e-16. If size is damped, an own share is from 0 to 1.
 - **Every component** of the decomposition is listed once, with the baselines first, and each kind in order of falling singular value. There's no baseline for size, one for slope, and two for curvature unless it wraps or has a single point. A baseline is kept, with a share of 1. Any component's share is from 0 to 1, and its fate matches its share at the chosen damping. One whose singular value is 0 is dropped.
 - **Which measurements count:** those that aren't masked, or all of them if every one is. Each residual, and the limit on an unexplained outcome's estimate, is worked out from that list.
 - **The limit on a kernel's matrix:** `from_kernel` fails with `:too_many_entries` exactly when the kernel and size are good and the matrix would be above `max_entries`. The refusal holds the right two numbers, and the step that makes the matrix is never begun for one above the limit. That the default is 25,000,000 is only tested.
-- **Bad input is refused** by `from_matrix`, `from_kernel`, `measure`, `recover` and `blur_weights`, and the reason that `recover` gives for bad input is a true one. Good input within that limit can only fail with `:overflow`, with `:noise_needed` if there's no noise level, or with `:unseen_baseline` if slope or curvature is damped. Bad input, or a matrix above the limit, never gets that last reason. When those three happen is only tested.
+- **Bad input is refused** by `from_matrix`, `from_kernel`, `measure`, `recover` and `blur_weights`, and the reason that `recover` gives for bad input is a true one. It's only `:bad_floor` if the rest of the input is good. Good input within that limit can only fail with `:overflow`, with `:noise_needed` if there's no noise level, or with `:unseen_baseline` if slope or curvature is damped. Bad input, or a matrix above the limit, never gets that last reason. When those three happen is only tested.
 
 ## What's checked on every call
 - No number in a `Recovery`, or from `measure`, is a NaN or an infinity. It's proved that none gets past the checks. They fail with `:overflow`, except for the one on the blur, which only a bug could fail, and which panics.
@@ -98,9 +110,10 @@ These hold for every call that doesn't panic, whichever of the three is damped (
 
 ## What's only tested
 - **The decomposition** has to give back generated matrices, and the cutoff for a singular value of 0 is tested to the last bit, with masked measurements and without. For slope and curvature, each pattern has to have the measurements and the roughness that its singular value says, and the number above 0 has to be the rank of a generated matrix.
-- **Adding a baseline's measurements** adds that baseline to the signal, and changes nothing else. Blur weights add up to 1, and a damping of 0 gives the least rough of the closest fits.
+- **Adding a baseline's measurements** adds that baseline to the signal, and changes nothing else. With a floor, that's only for a constant baseline, with the floor moved by that constant too. Blur weights add up to 1, and a damping of 0 gives the least rough of the closest fits.
 - **Signals, residuals, shares, scores, noise estimates, bands and blur** are compared with a closed form, for a kernel that wraps around, at dampings from the strongest to the weakest. All but the shares are also compared with plain versions that use no singular values, on generated matrices at moderate dampings. Both comparisons cover all three penalties. With size damped, simulated noise has to stay inside the bands 95% of the time, and with more measurements than points, an unexplained outcome's estimate has to give the true variance on average.
-- **Masking a measurement** gives the outcome, damping, signal, residuals, scores, noise, bands and blur that deleting it would, on generated matrices. Where dampings tie but for rounding, as closest fits often do, the two may pick different ones.
+- **With a floor,** signals and residuals are compared with the plain versions too. A damping's components, score, noise estimate and blur, and its deviations for a given noise, have to be exactly those with no floor.
+- **Masking a measurement** gives the outcome, damping, signal, residuals, scores, noise, bands and blur that deleting it would, on generated matrices, with a floor and without. Where dampings tie but for rounding, as closest fits often do, the two may pick different ones.
 - **Kernels** are compared with a plain convolution, for each kind of edge.
 - **The default dampings'** number and spacing, and which dampings have a score.
 - **The other calls:** the reasons that they give for a refusal, and that `pattern` and `blur_weights` return finite numbers.
