@@ -93,19 +93,27 @@ A floor is in the signal's own unit, and works with a noise level or without, wh
 - **At that limit,** 5,000 points took 6 to 9 minutes and 1.0 GB to make, and 12 to 18 s to recover (slow/limit.stet). The other extreme, 25,000,000 weights on one point, took 4 s to make, and 2.8 GB with a recovery. For twice the points, expect four times the memory, and eight times as long or more.
 
 ## What's proved
-These hold for every call that doesn't panic, whichever of the three is damped, with a floor or without (rules.stet has the terms). They're about which numbers are compared and returned. The arithmetic that gives those numbers is only tested.
-- **With a noise level,** the outcome is `:recovered` exactly when some damping that was tried has a residual within it, and then no stronger one has. Otherwise it's `:unexplained`, and holds the closest fit, or the first of several.
-- **With no noise level,** the damping is the first of those with the best score. The outcome is `:undecided` exactly when that score isn't below the residual that's worked out for the closest baseline. If size is damped, that's the root mean square of the measurements that aren't masked.
-- **What's tried:** if you give the dampings, exactly those, and otherwise the whole default list for the strongest component that isn't a baseline, which ends in 0. Each residual and score is worked out for its own damping, and the residual that's reported is from the signal that you get.
+These hold whichever of the three is damped, with a floor or without (rules.stet has the terms). They share two gaps:
+- **The arithmetic is only tested.** The proofs are about which numbers are compared and returned. They don't show that a signal, residual, score, share, deviation or width has the right value.
+- **That good input gets an answer is only tested.** The proofs allow a call to panic, or to fail for one of the reasons in the last rule below.
+
+The rules are:
+- **With a noise level,** the outcome is `:recovered` exactly when some damping that was tried has a residual within it, and you get the strongest of those. Otherwise it's `:unexplained`, and holds the closest fit, or the first if several tie.
+- **With no noise level,** the damping is the first of those with the best score. The outcome is `:recovered` if that score is below the closest baseline's residual, and otherwise `:undecided`. If size is damped, a signal of zeros stands in for the baseline.
+- **What's tried** is exactly the dampings that you give, or else the whole default list, which ends in 0. Each residual and score belongs to its own damping, and the residual that's reported is from the signal that you get.
 - **No point, and no end of a band, is below the floor,** whatever the outcome. A point that the chosen damping puts below it is exactly at it, and the others are untouched. `raised` lists just the points that changed, in rising order, and so none if there's no floor.
-- **Bands and blur** are worked out for the damping that was chosen, one of each for each point. A band reaches 1.96 deviations to each side of the point that you get, but stops at the floor. The bands assume the level that you gave, or the chosen damping's estimate if you gave none. If the outcome is unexplained, they assume an estimate that's at least the residual. A width is clamped to between 1 and the size of the signal, and is missing exactly when the point's own share is at most 2.2e-16. If size is damped, an own share is from 0 to 1.
-- **Every component** of the decomposition is listed once, with the baselines first, and each kind in order of falling singular value. There's no baseline for size, one for slope, and two for curvature unless it wraps or has a single point. A baseline is kept, with a share of 1. Any component's share is from 0 to 1, and its fate matches its share at the chosen damping. One whose singular value is 0 is dropped.
-- **Which measurements count:** those that aren't masked, or all of them if every one is. Each residual, and the limit on an unexplained outcome's estimate, is worked out from that list.
-- **The limit on a kernel's matrix:** `from_kernel` fails with `:too_many_entries` exactly when the kernel and size are good and the matrix would be above `max_entries`. The refusal holds the right two numbers, and the step that makes the matrix is never begun for one above the limit. That the default is 25,000,000 is only tested.
-- **Bad input is refused** by `from_matrix`, `from_kernel`, `measure`, `recover` and `blur_weights`, and the reason that `recover` gives for bad input is a true one. It's only `:bad_floor` if the rest of the input is good. Good input within that limit can only fail with `:overflow`, with `:noise_needed` if there's no noise level, or with `:unseen_baseline` if slope or curvature is damped. Bad input, or a matrix above the limit, never gets that last reason. When those three happen is only tested.
+- **Each point has a band** for the chosen damping. It reaches 1.96 deviations to each side of the point that you get, but stops at the floor. The bands assume the level that you gave, or the chosen damping's estimate if you gave none. If the outcome is unexplained, they assume an estimate that's at least the residual.
+- **Each point has a blur** for the chosen damping. Its width is clamped to between 1 and the size of the signal, and is missing exactly when the point's own share is at most 2.2e-16.
+- **Every component is listed once,** with the baselines first, and each kind in order of falling singular value. Size has no baseline, and slope has one. Curvature has two, or one if it wraps or has a single point.
+- **A component's fate matches the share that's listed for it,** which is from 0 to 1. A baseline is kept, with a share of 1, and a component whose singular value is 0 is dropped. That your signal really holds that share of each is only tested.
+- **Residuals are worked out from the measurements that aren't masked,** or from all of them if every one is. That masking also leaves them out of the signal, scores, noise estimates and bands is only tested.
+- **The limit on a kernel's matrix:** `from_kernel` fails with `:too_many_entries` exactly when the kernel and size are good and the matrix would be above `max_entries`. The refusal holds the right two numbers, and comes before any of the matrix is made. That the default is 25,000,000 is only tested.
+- **Bad input is refused** by `from_matrix`, `from_kernel`, `measure`, `recover` and `blur_weights`. The reason that `recover` gives is a true one, and is only `:bad_floor` if the rest of the input is good. Making an instrument from bad input never fails with `:unseen_baseline`.
+- **Good input within the limit can fail in only three ways:** with `:overflow`, with `:noise_needed` if there's no noise level, or with `:unseen_baseline` if slope or curvature is damped.
 
 ## What's checked on every call
 - No number in a `Recovery`, or from `measure`, is a NaN or an infinity. It's proved that none gets past the checks. They fail with `:overflow`, except for the one on the blur, which only a bug could fail, and which panics.
+- If size is damped, an own share is from 0 to 1. One above 1 is clamped, and one below 0 would be a bug, and panics.
 - The decomposition converges, and indexes are in range. A failure there would be a bug, and panics.
 
 ## What's only tested
