@@ -42,11 +42,12 @@ pub spec fn surrounds(band: Band, value: F64, floor: F64?) -> Bool {
     and band.low == if floor is some(lowest) and low < lowest { lowest } else { low }
 }
 
-// No point is sharper than sharp, and only one whose own share is at most 2^-52 has no width.
+// No point is sharper than sharp, and none has a width unless over 1% of its stretch of the signal
+// comes through. One that has over 1% of its own value always does.
 pub spec fn is_possible(blur: Blur, size: Size) -> Bool {
   blur.own_share.is_finite() and match blur.width {
-    some(width) => blur.own_share > 2.220446049250313e-16 and 1.0 <= width <= F64(size)
-    none => blur.own_share <= 2.220446049250313e-16
+    some(width) => blur.own_share * width > 0.01 and 1.0 <= width <= F64(size)
+    none => blur.own_share <= 0.01
   }
 }
 

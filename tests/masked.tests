@@ -91,11 +91,8 @@ fn check_same_answer(masked: Outcome, deleted: Outcome) {
     expect agrees(found.signal[point], value)
     expect agrees(found.bands[point].deviation, expected.bands[point].deviation)
     expect agrees(found.blur[point].own_share, expected.blur[point].own_share)
-
-    // Below this, rounding would spoil the ratio.
-    if expected.blur[point].own_share > 1e-6 and expected.blur[point].width is some(width) {
-      expect found.blur[point].width is some(other) and agrees(other, width)
-    }
+    width = expected.blur[point].width
+    expect model.is_same_width(found.blur[point].width, width, 1e-9 * (width else 1.0))
   }
 }
 

@@ -69,6 +69,19 @@ pub fn residual_maker(
   maker
 }
 
+// Returns the width of a point that's this mix of the true ones, or none if it isn't seen.
+pub fn width(weights: [F64], point: Int) -> F64? {
+  own = weights[point]
+  if own <= 0.0 { return none }
+  points = min(sum_of_squares(weights) / (own * own), F64(weights.size))
+  if own * points > 0.01 { points } else { none }
+}
+
+pub fn is_same_width(found: F64?, expected: F64?, tolerance: F64) -> Bool {
+  points = expected else return found is none
+  found is some(reported) and reported.is_near(points, tolerance)
+}
+
 pub fn raised_to(floor: F64, xs: [F64]) -> List<F64> { xs.map(x => max(x, floor)) }
 
 pub fn sum_of_squares(xs: [F64]) -> F64 { times([copy xs], xs)[0] }

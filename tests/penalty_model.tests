@@ -55,8 +55,7 @@ fn check_against_model(
     if own < -tolerance or rows.all(row => row[point] == 0.0) {
       expect found.blur[point].width is none
     } else if own > 1e6 * tolerance {
-      expected = min(model.sum_of_squares(weights) / (own * own), F64(width))
-      expect found.blur[point].width is some(reported) and reported.is_near(expected, 1e-5)
+      expect model.is_same_width(found.blur[point].width, model.width(weights, point), 1e-5)
     }
   }
 

@@ -59,12 +59,7 @@ fn check_against_model(instrument: Instrument, rows: [List<F64>], recovery: Reco
     own = weights[point]
     expect model.distance(instrument.blur_weights(point, damping), weights) < 1e-10
     expect recovery.blur[point].own_share.is_near(own, 1e-10)
-
-    // Below this, the model's own rounding would spoil the ratio.
-    if own > 1e-6 {
-      expected = min(model.sum_of_squares(weights) / (own * own), F64(width))
-      expect recovery.blur[point].width is some(found) and found.is_near(expected, 1e-5)
-    }
+    expect model.is_same_width(recovery.blur[point].width, model.width(weights, point), 1e-5)
   }
 }
 
@@ -101,21 +96,21 @@ test "an average of many points is as wide as their count" {
 }
 
 test "a point that's drowned by another is as wide as the signal" {
-  expect undamped_blur([[1.0, 0.01, 0.0]])[1].width == 3.0
+  expect undamped_blur([[1.0, 0.1, 0.0]])[1].width == 3.0
+  expect undamped_blur([[1.0, 0.01, 0.0]])[1].width is none
 }
 
-test "a faint point has a width, until its own share is rounding error" {
+test "a faint point has a width, until its own share times that width is 0.01" {
   // The second point's own share is about the square of its weight.
-  faint = undamped_blur([[1.0, each(1e-3, 1e-4, 1e-6, 1.6e-8)]])[1]
-  expect faint.own_share > F64.epsilon() and faint.width == 2.0
-  expect undamped_blur([[1.0, 1.4e-8]])[1].width is none
+  faint = undamped_blur([[1.0, 0.071]])[1]
+  expect faint.own_share < 0.0051 and faint.width == 2.0
+  expect undamped_blur([[1.0, each(0.07, 1e-3, 1e-4, 1e-6, 1.6e-8, 1.4e-8)]])[1].width is none
 }
 
 test "damping a point that's measured alone doesn't widen it" {
-  recovery =
-    Instrument.from_kernel([1.0], 3, :zero).recover([1.0, 2.0, 3.0], 9.0, [each(1e2, 1e4, 1e7)])
-  expect recovery.best_effort().blur
-    .all(blur => blur.width is some(width) and width.is_near(1.0, 1e-12))
+  (damping, width) = each((1.0, some(1.0)), (9.9, some(1.0)), (1e2, none), (1e4, none), (1e7, none))
+  outcome = Instrument.from_kernel([1.0], 3, :zero).recover([1.0, 2.0, 3.0], 9.0, [damping])
+  expect outcome.best_effort().blur.all(blur => model.is_same_width(blur.width, width, 1e-12))
 }
 
 test "rounding doesn't make a point sharper than sharp" {

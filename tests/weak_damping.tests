@@ -68,9 +68,11 @@ test "the signal, bands, blur and shares match the closed form at any damping" {
   for i, share in shares.sorted().reversed() { expect agrees(found.components[i].share, share) }
 
   own = mean(shares)
+  points = mean_square(shares) / (own * own)
+  width: F64? = if own * points > 0.01 { points } else { none }
   for point, blur in found.blur {
     expect agrees(blur.own_share, own)
-    expect blur.width is some(width) and agrees(width, mean_square(shares) / (own * own))
+    expect model.is_same_width(blur.width, width, 1e-6 * points)
     spike = List.filled_by(size, i => if i == point { 1.0 } else { 0.0 })
     expect model.distance(instrument.blur_weights(point, damping), filtered(spike, shares))
       < 1e-6 * own
