@@ -19,6 +19,7 @@ These hold whether size, slope or curvature is damped, and with a floor or witho
 11. No point of my signal, and no end of a band, is ever below my floor, whatever the outcome.
 12. A point is listed as raised exactly when the floor changed it.
 13. A call that gives no floor has none, and floors don't change its answers or slow it down.
+14. A point that has a width has an own share that, times that width, is above 0.01.
 
 ## Other rules
 - The noise level is in the measurements' own unit, and is the same for all that aren't masked. It's compared with a residual, which is a root mean square too, with no hidden margin.
@@ -34,7 +35,6 @@ These hold whether size, slope or curvature is damped, and with a floor or witho
 - That scale is the square root of the largest row sum times the largest column sum, of the entries' magnitudes. With `:repeat`, `:mirror` or `:wrap` edges it's at least the sum of the kernel's magnitudes, since its weights can cancel within one entry.
 - The closest baseline's residual counts as 0 if it's at most 3.6e-15 times the root mean square of the unmasked measurements. So with no noise level, a bare baseline is undecided, as zeros are.
 - Slope and curvature go round the ends only for a kernel with `:wrap` edges, and never for a matrix. A signal of one point has one baseline, even for curvature.
-- A point has no width if its own share is at most 2.2e-16. Any other has one from 1 to the size of the signal.
 - A residual that equals the noise level is within it. Rounding counts toward a residual, so a level of 0 is accepted, but is usually unexplained.
 - If scores or closest fits tie, the damping that was tried first wins. The default ones are tried strongest first.
 - Default dampings that no float can hold are left out, so a matrix near the ends of the floats' range gets fewer than 182, and one of all zeros gets only 0.

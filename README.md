@@ -44,7 +44,7 @@ Bad input fails with a `Problem` that says what's wrong. Each outcome holds a `R
 | `signal` | The recovered points. |
 | `raised` | The positions of the points that were raised to the floor, from 0 and in rising order. |
 | `bands` | For each point, the standard `deviation` that noise causes, and a 95% range from `low` to `high`. |
-| `blur` | For each point, the `width` in points that it's still blurred over, and its `own_share` in what was recovered. A width is 1 for a sharp point, w for an average of w points, and none for a point that isn't seen. With slope or curvature an own share can be above 1, or below 0, and a negative one has no width. |
+| `blur` | For each point, the `width` in points that it's still blurred over, and its `own_share` in what was recovered. A width is 1 for a sharp point, w for an average of w points, and at most the size of the signal. It's none for a point that isn't seen, which is when the own share times the width would be at most 0.01. With slope or curvature an own share can be above 1, or below 0, and a negative one has no width. |
 | `components` | Each singular component, with the `share` of it that comes through and its `fate`: `:kept` (at least 99%), `:damped` or `:dropped` (at most 1%). Those marked `is_baseline` come first, and are always kept whole. |
 | `damping`, `residual`, `noise` | The damping that was chosen, how far its signal misses the measurements, and the noise level that the bands assume. |
 | `trials` | Each damping that was tried, with its residual and its cross-validation score. |
@@ -103,7 +103,7 @@ The rules are:
 - **What's tried** is exactly the dampings that you give, or else the whole default list, which ends in 0. Each residual and score belongs to its own damping, and the residual that's reported is from the signal that you get.
 - **No point, and no end of a band, is below the floor,** whatever the outcome. A point that the chosen damping puts below it is exactly at it, and the others are untouched. `raised` lists just the points that changed, in rising order, and so none if there's no floor.
 - **Each point has a band** for the chosen damping. It reaches 1.96 deviations to each side of the point that you get, but stops at the floor. The bands assume the level that you gave, or the chosen damping's estimate if you gave none. If the outcome is unexplained, they assume an estimate that's at least the residual.
-- **Each point has a blur** for the chosen damping. Its width is clamped to between 1 and the size of the signal, and is missing exactly when the point's own share is at most 2.2e-16.
+- **Each point has a blur** for the chosen damping. If it has a width, that's clamped to between 1 and the size of the signal, and the own share times it is above 0.01. A point whose own share is above 0.01 always has one. That an average of many points keeps its width is only tested.
 - **Every component is listed once,** with the baselines first, and each kind in order of falling singular value. Size has no baseline, and slope has one. Curvature has two, or one if it wraps or has a single point.
 - **A component's fate matches the share that's listed for it,** which is from 0 to 1. A baseline is kept, with a share of 1, and a component whose singular value is 0 is dropped. That your signal really holds that share of each is only tested.
 - **Residuals are worked out from the measurements that aren't masked,** or from all of them if every one is. That masking also leaves them out of the signal, scores, noise estimates and bands is only tested.

@@ -26,7 +26,7 @@ pub data Blur {
   own_share: F64,
   // How many points are mixed into it: the sum of the squared weights, over own_share squared. It's
   // 1 for a sharp point, w for an average of w points, and at most the size of the signal. It's
-  // none if the own share is negative, or only rounding error.
+  // none if the point isn't seen, which is when own_share times that width is at most 0.01.
   width: F64?,
 }
 
@@ -153,5 +153,8 @@ fn sum_up(own_share: F64, squared_weights: F64, size: Size) -> Blur {
 
   // Rounding can take the ratio just below 1, and it passes the signal's size when other points
   // outweigh this one.
-  Blur { own_share, width: (squared_weights / (own_share * own_share)).clamp(1.0, F64(size)) }
+  width = (squared_weights / (own_share * own_share)).clamp(1.0, F64(size))
+
+  // The ratio stays the same as all the weights shrink, so a point that's dropped would look sharp.
+  Blur { own_share, width: if own_share * width > 0.01 { width } else { none } }
 }
