@@ -1,6 +1,7 @@
 // An instrument that barely sees a baseline is either refused, or answered rightly.
 
 import unblur { Edges, Instrument, Penalty }
+import ../src/helpers { Side, sample_rows }
 import ./model
 
 const truth: List<F64> = [1.0, 2.0, 4.0, 3.0, 2.0]
@@ -70,4 +71,80 @@ test "a light row is no reason to refuse, though it alone sees a constant" {
 test "a light row isn't drowned by the rounding in rows that add up to 0" {
   rows = rows_of([0.1, 0.2, -0.3], :repeat) + [pin(0, 1e-12)]
   check_is_undone(Instrument.from_matrix(rows, each(:slope, :curvature)), truth, 1e-12, 0.001)
+}
+
+type Decades = Int where -9 <= it <= 9
+
+// The level is a ten-millionth of the largest weight.
+fn check_is_right(instrument: Instrument, largest: F64, seed: Int) {
+  check_is_undone(instrument, model.noise(instrument.signal_size(), seed), 1e-7 * largest, 0.001)
+}
+
+fn largest_of(rows: [List<F64>]) -> F64 {
+  rows.flat_map(row => row.map(x => x.abs())).max() else panic("a matrix isn't empty")
+}
+
+// Returns random rows that only measure one of the baselines at about `faintness`. There are enough
+// of them to see the rest of a signal well.
+fn cancelling_rows(size: Size, penalty: Penalty, faintness: F64, seed: Int) -> List<List<F64>> {
+  tilt = if penalty == :curvature { model.noise(1, seed + 1)[0] } else { 0.0 }
+  line = List.filled_by(size, i => 1.0 + tilt * F64(i))
+  leaks = model.noise(2 * size + 4, seed + 2)
+  rows = sample_rows(:dense, leaks.size, size, seed)
+  List.filled_by(rows.size, at => {
+    excess = (model.times(rows, line)[at] - faintness * leaks[at]) / model.sum_of_squares(line)
+    List.filled_by(size, i => rows[at][i] - excess * line[i])
+  })
+}
+
+test "any kernel that's accepted is answered rightly, however nearly it adds up to 0" (
+  spare: Side,
+  edges: Edges,
+  seed: u16,
+) {
+  (decimals, penalty) = (each(0..=17), each(Penalty.slope, Penalty.curvature))
+  middle = 0.6 + 0.5 * F64(seed).sin()
+  kernel = [1.0, middle, -1.0 - middle - (0.1).powi(decimals)]
+  instrument = Instrument.from_kernel(kernel, spare + 1, edges, penalty: penalty) catch problem {
+    expect problem is :unseen_baseline and decimals > 4 and edges is :repeat | :mirror | :wrap
+    return
+  }
+
+  check_is_right(instrument, 1.0, seed)
+}
+
+test "any matrix that's accepted is answered rightly, however nearly its rows cancel" (
+  spare: Side,
+  decades: Decades?,
+  seed: u16,
+) {
+  (decimals, penalty) = (each(0..=17), each(Penalty.slope, Penalty.curvature))
+  var rows = cancelling_rows(spare + 2, penalty, (0.1).powi(decimals), seed)
+
+  // A row that doesn't cancel may be heavy enough to rescue the others, or too light.
+  if decades is some(power) {
+    rows.push(model.noise(spare + 2, Int(seed) + 3).map(x => x * (10.0).powi(power)))
+  }
+
+  instrument = Instrument.from_matrix(rows, penalty) catch :unseen_baseline {
+    expect decimals > 3
+    return
+  }
+
+  check_is_right(instrument, largest_of(rows), seed)
+}
+
+test "no row's weight is a reason to refuse, beside rows that cancel fully or not at all" (
+  spare: Side,
+  decades: Decades,
+  seed: u16,
+) {
+  (size, penalty) = (spare + 2, each(Penalty.slope, Penalty.curvature))
+  dense = sample_rows(:dense, 2 * size, size, seed)
+  differences = model.terms(penalty, false, size).map(row => row.map(x => 0.1 * x))
+  pins = model.terms(:size, false, size)
+  ends: List<List<F64>> = [pins[0], pins[size - 1]]
+  (plain, weighted) = each((dense, ends), (dense, differences), (differences, ends))
+  rows = plain + weighted.map(row => row.map(x => x * (10.0).powi(decades)))
+  check_is_right(Instrument.from_matrix(rows, penalty), largest_of(rows), seed)
 }
