@@ -163,26 +163,20 @@ fn rows_on_steps(rows: [List<F64>], frame: Frame, roughness: Roughness) -> List<
 // Returns the weights of each mode's probe. The baselines have to come first.
 fn probes_for(modes: [Mode], rows: [List<F64>]) -> List<List<F64>> {
   baselines = modes[..modes.count(mode => mode.is_baseline)]
-  var probes = List<List<F64>>()
-  for mode in modes {
-    var probe = vector.combine(mode.response, rows)
-
+  modes.map(mode => {
     // Blur weights only add up to 1 if a baseline's own probe finds all of it, and the others none.
-    // A faint mode's probe magnifies rounding error, so neither of those is left to chance.
-    for i, baseline in baselines.first_items(probes.size) {
-      vector.add_scaled(edit probe, -math.dot(probe, baseline.pattern), probes[i])
+    // A faint mode's probe magnifies rounding error, so that part is taken out and set exactly.
+    // Taking it out with a faint baseline's probe, and not its pattern, would magnify it again.
+    var sensed = vector.combine(mode.response, rows)
+    for baseline in baselines {
+      vector.add_scaled(edit sensed, -math.dot(sensed, baseline.pattern), baseline.pattern)
     }
 
-    gain = if mode.is_baseline {
-      math.dot(probe, mode.pattern)
-    } else {
-      mode.singular_value / mode.stretch
-    }
-
-    probes.push(probe.map(x => if gain == 0.0 { 0.0 } else { x / gain }))
-  }
-
-  probes
+    gain = mode.singular_value / mode.stretch
+    var probe = sensed.map(x => if gain == 0.0 { 0.0 } else { x / gain })
+    if mode.is_baseline { vector.add_scaled(edit probe, 1.0, mode.pattern) }
+    probe
+  })
 }
 
 fn add_probes(edit modes: [Mode], rows: [List<F64>]) {
