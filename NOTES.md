@@ -1,6 +1,7 @@
 # Notes
 
 ## Open questions
+- **Should a row that all but cancels be refused for being heavy?** A row's weight alone is no reason to refuse. But rows that all but cancel spoil the answer once they outweigh those that see the baseline well, so by rule 15 that's refused. The kernel `[0.3333333333, 0.3333333333, -0.6666666667]`, as five rows with repeating edges, is accepted beside a row `[1e-6, 0, 0, 0, 0]`, but not beside `[1e-8, 0, 0, 0, 0]`.
 - **Should a floor be able to change the damping and the outcome?** The ticket doesn't say, and rules 1 and 2 are about the signal that I get. So each damping's residual is that of its signal after it's raised. With a noise level, a floor can then pick another damping, or leave the measurements unexplained, where raising the points by hand would have hidden the miss. That's common for sharp peaks with little noise.
 - **Should an unexplained outcome's bands ignore the floor too?** The ticket says that deviations take no account of it. But these assume a noise of at least the residual, and a raised signal that misses widely could otherwise get bands of no width, against rule 4. So that one noise follows the raised signal's residual.
 
@@ -20,6 +21,7 @@ These hold whether size, slope or curvature is damped, and with a floor or witho
 12. A point is listed as raised exactly when the floor changed it.
 13. A call that gives no floor has none, and floors don't change its answers or slow it down.
 14. A point that has a width has an own share that, times that width, is above 0.01.
+15. An instrument that sees a baseline too faintly for right answers is refused when I make it.
 
 ## Other rules
 - The noise level is in the measurements' own unit, and is the same for all that aren't masked. It's compared with a residual, which is a root mean square too, with no hidden margin.
@@ -33,6 +35,7 @@ These hold whether size, slope or curvature is damped, and with a floor or witho
 - A singular value counts as 0 if it's at most 2.2e-16 times the largest (baselines aside, for both), times the number of points or of unmasked measurements, whichever is more. Its component is dropped whatever the damping. `blur_weights` isn't given the measurements, so it counts every row for that.
 - With slope or curvature there's a second cutoff, which is set when the instrument is made. A unit pattern is measured as all zeros, but for rounding, if the length of its measurements is at most 8.9e-16 times the matrix's scale, times the number of points or of rows that aren't all zeros, whichever is more. If it's a baseline, the instrument is refused. Otherwise its singular value counts as 0.
 - That scale is the square root of the largest row sum times the largest column sum, of the entries' magnitudes. With `:repeat`, `:mirror` or `:wrap` edges it's at least the sum of the kernel's magnitudes, since its weights can cancel within one entry.
+- The limit on cancellation is held against the pattern of each baseline component. With `:repeat`, `:mirror` or `:wrap` edges, a row's magnitudes are those of the whole kernel. A row that cancels to 8.9e-16 or less measures that baseline as 0, and so has no say in the average.
 - The closest baseline's residual counts as 0 if it's at most 3.6e-15 times the root mean square of the unmasked measurements. So with no noise level, a bare baseline is undecided, as zeros are.
 - Slope and curvature go round the ends only for a kernel with `:wrap` edges, and never for a matrix. A signal of one point has one baseline, even for curvature.
 - A residual that equals the noise level is within it. Rounding counts toward a residual, so a level of 0 is accepted, but is usually unexplained.

@@ -60,6 +60,8 @@ At damping d, the signal minimizes the sum of the squared misses, plus d² times
 
 - **Points are taken as evenly spaced and in order,** for slope and curvature. With a kernel's `:wrap` edges alone, the terms go round the ends, and then only constants are baselines.
 - **The instrument has to see every baseline.** If one is measured as all zeros but for rounding, as a constant is by a wrapping kernel that adds up to 0, making it fails with `:unseen_baseline`.
+- **It fails that way too if its weights cancel on a baseline to one part in a million, or less.** A row's cancellation is the sum of its weights' magnitudes, over its measurement of a baseline whose largest point is 1. The limit of 1e6 is on the average of those, with each row counted by that measurement squared, as it is in fitting the baseline. So with slope, a kernel that repeats, mirrors or wraps has to add up to over a millionth of its magnitudes. Rows that cancel fully or hardly at all may be heavy or light.
+- **A faint baseline that's accepted still magnifies noise,** since it's never damped, and the bands are wide to match. If your kernel is meant to add up to 0, damp size.
 - **A point's blur weights add up to 1** with slope or curvature, and its band includes the noise in the baseline. The patterns are unit vectors, but needn't be at right angles.
 - **On a long signal, very faint detail counts as rounding error sooner,** since the cutoff follows the strongest component (NOTES.md). For a kernel that adds up to 1 on 2,000 points, the finest detail is dropped if it's passed at under about 3e-7 with curvature, 3e-10 with slope and 4e-13 with size.
 
@@ -118,6 +120,7 @@ The rules are:
 
 ## What's only tested
 - **The decomposition** has to give back generated matrices, and the cutoff for a singular value of 0 is tested to the last bit, with masked measurements and without. For slope and curvature, each pattern has to have the measurements and the roughness that its singular value says, and the number above 0 has to be the rank of a generated matrix.
+- **The refusal of a faint baseline,** on both sides of its limit. Generated kernels and matrices that cancel to any number of decimals have to be refused, or give back a known signal with own shares of 1. Rows from 1e-9 to 1e9 times as heavy as the rest have to be accepted, if none nearly cancels.
 - **Adding a baseline's measurements** adds that baseline to the signal, and changes nothing else. With a floor, that's only for a constant baseline, with the floor moved by that constant too. Blur weights add up to 1, and a damping of 0 gives the least rough of the closest fits.
 - **Signals, residuals, shares, scores, noise estimates, bands and blur** are compared with a closed form, for a kernel that wraps around, at dampings from the strongest to the weakest. All but the shares are also compared with plain versions that use no singular values, on generated matrices at moderate dampings. Both comparisons cover all three penalties. With size damped, simulated noise has to stay inside the bands 95% of the time, and with more measurements than points, an unexplained outcome's estimate has to give the true variance on average.
 - **With a floor,** signals and residuals are compared with the plain versions too. A damping's components, score, noise estimate and blur, and its deviations for a given noise, have to be exactly those with no floor.

@@ -99,7 +99,8 @@ fn Instrument.new(
 // measurements than points, or fewer.
 //
 // The penalty is what's damped. Slope and curvature leave a baseline alone, which is a constant, or
-// for curvature any straight line. So they're refused if the rows can't see every baseline.
+// for curvature any straight line. So they're refused if the rows can't see every baseline, or see
+// one only through weights that all but cancel.
 pub fn Instrument.from_matrix(take rows: List<List<F64>>, penalty: Penalty = :size) -> Instrument
     fails Problem {
   claim if is_finite_rectangle(old rows) {

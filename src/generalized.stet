@@ -31,13 +31,17 @@ pub fn decompose(matrix: Matrix, roughness: Roughness, row_error: F64) -> List<M
     check_no_overflow(svd.decompose(matrix).map(mode => mode.singular_value))
   }
 
-  largest = max(scale, row_error.ldexp(-exponent) / F64.epsilon())
+  unfolded = row_error.ldexp(-exponent) / F64.epsilon()
+  largest = max(scale, unfolded)
   cutoff = roundings * svd.rounding_error(largest, matrix.weighted_height(), matrix.width)
-  var modes = baseline_modes(rows, roughness, cutoff)
+  magnitudes = rows.map(row => max(math.sum_of(row, x => x.abs()), unfolded))
+  var modes = baseline_modes(rows, magnitudes, roughness, cutoff)
   count = roughness.baseline_count()
   if modes.size != count or modes.any(mode => mode.singular_value.ldexp(exponent) == 0.0) {
     fail :unseen_baseline
   }
+
+  if modes.any(mode => all_but_cancels(mode, magnitudes)) { fail :unseen_baseline }
 
   if count < min(matrix.height(), matrix.width) {
     modes.append(rough_modes(rows, roughness, modes, cutoff))
@@ -50,6 +54,11 @@ pub fn decompose(matrix: Matrix, roughness: Roughness, row_error: F64) -> List<M
 
 // A mode goes through two decompositions, a projection and running sums, and each of them rounds.
 const roundings = 4.0
+
+// A baseline is never damped, so a row's errors reach the signal magnified by as much as its
+// weights cancel, and reach a damped signal's own shares by the square of that. At this limit,
+// rounding leaves those three digits.
+const max_cancellation = 1e6
 
 // Returns the rows sorted, and where each came from. A reflection leaves the largest row's rounding
 // error in the first, where it would swamp a faint row, or give weight to a masked one.
@@ -107,17 +116,45 @@ fn scale_of(rows: [List<F64>]) -> F64 {
   (largest_row_sum * vector.peak(column_sums)).sqrt()
 }
 
-// Returns the modes of the matrix on baselines alone.
-fn baseline_modes(rows: [List<F64>], roughness: Roughness, cutoff: F64) -> List<Mode> {
+// Returns the modes of the matrix on baselines alone. A row's magnitude is what it would measure
+// for a signal of ones, if none of its weights cancelled.
+fn baseline_modes(
+  rows: [List<F64>],
+  magnitudes: [F64],
+  roughness: Roughness,
+  cutoff: F64,
+) -> List<Mode> {
   claim result.size <= rows.size and every mode in result { mode.is_baseline }
 
+  // A plain dot product would lose most of the digits of a faint baseline's measurements.
   shapes = roughness.baselines()
-  plain_modes(rows.map(row => shapes.map(shape => math.dot(row, shape)))).map(mode => Mode {
+  measured = List.filled_by(rows.size, at => shapes.map(shape => {
+    unless_rounding(math.exact_dot(rows[at], shape), magnitudes[at] * vector.peak(shape))
+  }))
+
+  plain_modes(measured).map(mode => Mode {
     singular_value: if mode.singular_value > cutoff { mode.singular_value } else { 0.0 },
     pattern: vector.combine(mode.pattern, shapes),
     response: mode.response,
     is_baseline: true,
   })
+}
+
+// Weights that cancel but for rounding measure 0. In a heavy row, what's left of them would drown a
+// light row's real measurement.
+fn unless_rounding(sum: F64, magnitude: F64) -> F64 {
+  if sum.abs() <= roundings * F64.epsilon() * magnitude { 0.0 } else { sum }
+}
+
+// A row's cancellation is its magnitude over its measurement of the baseline, at a peak of 1. This
+// averages those by each row's say in fitting the baseline, which is that measurement squared.
+fn all_but_cancels(baseline: Mode, magnitudes: [F64]) -> Bool {
+  gain = baseline.singular_value / vector.peak(baseline.pattern)
+  measured = List.filled_by(magnitudes.size, at => {
+    unless_rounding(gain * baseline.response[at].abs(), magnitudes[at])
+  })
+
+  math.dot(measured, magnitudes) >= max_cancellation * math.dot(measured, measured)
 }
 
 fn rough_modes(

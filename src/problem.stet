@@ -42,7 +42,7 @@ Problem is Shown {
       :too_many_points(size) => "no memory could hold the matrix for a signal of {size} points"
       :too_many_entries(entries) =>
         "the matrix needs {entries.needed} entries, and max_entries is {entries.limit}"
-      :unseen_baseline => "a baseline is measured as all zeros, so it can't be left undamped"
+      :unseen_baseline => "a baseline's measurements all but vanish, so it can't be left undamped"
       :bad_floor => "the floor has to be a finite number"
     }
   }

@@ -26,7 +26,7 @@ test "beside a baseline, a point's weights add up to 1 and give its blur, at any
 }
 
 test "weights add up to 1 even if a baseline is barely seen" {
-  matrix = Matrix.new(sample_rows(:graded, 2, 7, 99))
+  matrix = Matrix.new(sample_rows(:graded, 2, 7, 384))
   modes = generalized.decompose(matrix, Roughness.new(2, false, 7), 0.0)
   expect math.sum(weights(modes, 1.0, each(0..7), 7)).is_near(1.0, 1e-13)
 }

@@ -2,6 +2,7 @@
 
 import unblur { Edges, Instrument, Penalty }
 import ../src/helpers { Side, sample_rows }
+import ../src/vector
 import ./model
 
 fn line(size: Size, penalty: Penalty, wraps: Bool) -> List<F64> {
@@ -38,7 +39,12 @@ fn check_baseline_changes_nothing(
   }
 
   for i, trial in expected.trials {
-    expect agrees(found.trials[i].residual, trial.residual)
+    // Weak damping can give a signal so large that its rounding is all of its residual.
+    if not agrees(found.trials[i].residual, trial.residual) {
+      signal = instrument.recover(measurements, 0.0, [trial.damping], floor).best_effort().signal
+      expect found.trials[i].residual.is_near(trial.residual, F64.epsilon() * vector.peak(signal))
+    }
+
     match trial.validation {
       none => expect found.trials[i].validation is none
       some(judged) =>
@@ -149,8 +155,11 @@ test "curvature needs every straight line to be seen, and slope only a constant"
 test "a baseline is unseen up to the cutoff, however many rows could be masked" {
   // The scale is √2 and there are 2 points, and a unit constant is measured as faint / √2.
   (faint, is_seen) = each((15.0 * F64.epsilon(), false), (17.0 * F64.epsilon(), true))
-  var rows = List.filled(each(1, 100), List.filled(2, 0.0))
+  var rows = List.filled(each(2, 100), List.filled(2, 0.0))
   rows[0] = [1.0, faint - 1.0]
+  expect Instrument.from_matrix(rows, :slope) fails :unseen_baseline
+
+  (rows[0], rows[1]) = ([1.0, -1.0], [faint, 0.0])
   if is_seen {
     expect Instrument.from_matrix(rows, :slope) succeeds
   } else {

@@ -73,6 +73,50 @@ test "a light row isn't drowned by the rounding in rows that add up to 0" {
   check_is_undone(Instrument.from_matrix(rows, each(:slope, :curvature)), truth, 1e-12, 0.001)
 }
 
+test "a row that's too light to be heard doesn't rescue weights that all but cancel" {
+  (rows, penalty) = (rows_of(thirds(10), :repeat), each(Penalty.slope, Penalty.curvature))
+  expect Instrument.from_matrix(rows + [pin(0, each(1e-12, 1e-30))], penalty) fails :unseen_baseline
+  check_is_undone(Instrument.from_matrix(rows + [pin(0, 1e-6)], penalty), truth, 1e-9, 1e-6)
+}
+
+test "weights may cancel to one part in a million, in any unit, and within an entry too" {
+  (left, is_seen) = each((0.99e-6, false), (1.01e-6, true))
+  unit = each(1.0, 1e-280, 1e280)
+  kernel = [0.5 + left, -0.5].map(x => x * unit)
+  (size, edges) = (each(1, 2, 5, 60), each(Edges.repeat, Edges.mirror, Edges.wrap))
+  masked = List.filled(each(0, 100), List.filled(2, 0.0))
+  if is_seen {
+    expect Instrument.from_kernel(kernel, size, edges, penalty: :slope) succeeds
+    expect Instrument.from_matrix(masked + [kernel], :slope) succeeds
+  } else {
+    expect Instrument.from_kernel(kernel, size, edges, penalty: :slope) fails :unseen_baseline
+    expect Instrument.from_matrix(masked + [kernel], :slope) fails :unseen_baseline
+  }
+}
+
+test "curvature is refused if a tilted line all but cancels, though a constant is well seen" {
+  rows: List<List<F64>> = [[0.3333333333, 0.3333333333, 0.3333333334], [0.0, 1.0, 0.0]]
+  expect Instrument.from_matrix(rows, :curvature) fails :unseen_baseline
+  expect Instrument.from_matrix(rows, :slope) succeeds
+}
+
+test "near the limit, a damped signal's own shares are those that exact fractions give" {
+  rows: List<List<F64>> = [
+    [-0.00999995, 0.01, 0.0],
+    [-2.81, 2.80000005, 0.01],
+    [0.0, -2.81, 2.81000005],
+  ]
+  outcome = Instrument.from_matrix(rows, :curvature).recover([0.0, 0.0, 0.0], 1.0, [10.0])
+  for point, expected in [0.640961, 0.755928, 0.640961] {
+    expect outcome.best_effort().blur[point].own_share.is_near(expected, 1e-6)
+  }
+}
+
+test "curvature is refused if the rows are all but in proportion" {
+  rows = each(sample_rows(:graded, 2, 7, 99), sample_rows(:graded, 3, 8, 1))
+  expect Instrument.from_matrix(rows, :curvature) fails :unseen_baseline
+}
+
 type Decades = Int where -9 <= it <= 9
 
 // The level is a ten-millionth of the largest weight.

@@ -37,7 +37,7 @@ test sentence {
   :noise_needed                 => "these dampings fit any measurements exactly, so they need a noise level"
   :no_such_point(7)             => "the signal has no point 7"
   :overflow                     => "a result is too large for a float, so try other units"
-  :unseen_baseline              => "a baseline is measured as all zeros, so it can't be left undamped"
+  :unseen_baseline              => "a baseline's measurements all but vanish, so it can't be left undamped"
   :too_many_points(20_000_000)  => "no memory could hold the matrix for a signal of 20000000 points"
   :too_many_entries(Entries { needed: 15, limit: 14 }) => "the matrix needs 15 entries, and max_entries is 14"
 }
