@@ -1,6 +1,6 @@
 // Worked examples of keeping a signal from going below a floor.
 
-import unblur { Instrument, Penalty, Recovery }
+import unblur { Instrument, Outcome, Penalty, Recovery }
 
 fn identity(size: Size, penalty: Penalty = :size) -> Instrument {
   Instrument.from_kernel([1.0], size, :zero, penalty: penalty)
@@ -77,16 +77,50 @@ test "a floor works with curvature, and moves with a constant baseline" {
   check(highs(found).map(x => x - offset), [4.18137, 3.15455, 6.15455, 12.8480])
 }
 
-test "a floor works with no noise level" {
+// Two points are read three times each, with no noise level. The offset moves the floor too.
+fn read_thrice(floor: F64, penalty: Penalty = :size, offset: F64 = 0.0) -> Outcome {
   rows: List<List<F64>> = [[1.0, 0.0], [1.0, 0.0], [1.0, 0.0], [0.0, 1.0], [0.0, 1.0], [0.0, 1.0]]
-  outcome = Instrument.from_matrix(rows)
-    .recover([-1.5, -0.5, 0.5, 9.0, 10.0, 11.0], dampings: [10.0, 1.0, 0.1], floor: 0.0)
-  :recovered(found) = outcome else panic("wrong outcome")
+  readings = [-1.5, -0.5, 0.5, 9.0, 10.0, 11.0].map(x => x + offset)
+  Instrument.from_matrix(rows, penalty).recover(readings, none, [10.0, 1.0, 0.1], floor + offset)
+}
+
+test "a floor works with no noise level" {
+  :recovered(found) = read_thrice(0.0) else panic("wrong outcome")
   expect found.damping == 0.1 and found.raised == [0]
   check(found.signal, [0.0, 9.96678])
   judged = found.trials[2].validation else panic("no score")
   check([judged.score, found.noise], [2.48082, 1.00041])
   check(deviations(found), [0.575669, 0.575669])
+}
+
+test "with no noise level, a raised signal is undecided unless it fits better than zeros" {
+  // Zeros miss by 7.12683.
+  (floor, is_recovered, second, residual) = each(
+    (100.0, false, 100.0, 95.3981),
+    (10.0, false, 10.0, 7.46938),
+    (9.0, true, 9.96678, 6.76699),
+  )
+  outcome = read_thrice(floor)
+  expect if is_recovered { outcome is :recovered(_) } else { outcome is :undecided(_) }
+  found = outcome.best_effort()
+  check(found.signal, [floor, second])
+  check([found.residual, found.damping, found.noise], [residual, 0.1, 1.00041])
+}
+
+test "with slope, a raised signal has to fit better than the closest constant" {
+  // That constant misses by 5.31311.
+  (floor, is_recovered, residual) = each((7.0, false, 5.36584), (6.0, true, 4.66822))
+  offset = each(0.0, 100.0)
+  outcome = read_thrice(floor, :slope, offset)
+  expect if is_recovered { outcome is :recovered(_) } else { outcome is :undecided(_) }
+  check(outcome.best_effort().signal.map(x => x - offset), [floor, 9.96523])
+  check([outcome.best_effort().residual], [residual])
+}
+
+test "a signal that's raised to zeros only ties with them, and is undecided" {
+  (instrument, readings) = (Instrument.from_matrix([[1.0], [1.0], [1.0]]), [-9.0, -10.0, -11.0])
+  expect instrument.recover(readings) is :recovered(_)
+  expect instrument.recover(readings, floor: 0.0) is :undecided(found) and found.signal == [0.0]
 }
 
 test "a floor that isn't finite is refused, after any other bad input" {
