@@ -26,7 +26,7 @@ spec fn is_first_closest(found: Recovery, count: Size) -> Bool {
 }
 
 // No score is better than the chosen one, and none before it is as good. It's only a recovery if
-// that score beats the residual of the closest baseline.
+// that score beats the residual of the closest baseline, and so does a raised signal's residual.
 spec fn follows_validation(outcome: Outcome, baseline_residual: F64) -> Bool {
   match outcome {
     :recovered(found) => has_best_score(found, baseline_residual, true)
@@ -40,7 +40,9 @@ spec fn has_best_score(found: Recovery, baseline_residual: F64, beats_baseline: 
     chosen.damping == found.damping
       and chosen.validation is some(best)
       and identical(found.noise, best.noise)
-      and (best.score < baseline_residual) == beats_baseline
+      and beats_baseline
+        == (best.score < baseline_residual
+          and (found.raised.size == 0 or found.residual < baseline_residual))
       and every i, trial in found.trials {
         if trial.validation is some(other) {
           if i < at { best.score < other.score } else { best.score <= other.score }

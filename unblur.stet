@@ -215,6 +215,11 @@ pub fn Instrument.recover(
     follows_validation(result, @baseline_residual(measurements))
   }
 
+  // A floor can't pass off a signal that fits no better than a bare baseline would.
+  claim if succeeds and noise is none and result is :recovered(found) and found.raised.size > 0 {
+    @matrix.residual(found.signal, measurements) < @baseline_residual(measurements)
+  }
+
   claim if succeeds and dampings is some(given) {
     tries_exactly(result.best_effort().trials, given)
   }

@@ -42,6 +42,36 @@ test "the damping is the strongest whose raised signal stays within the noise" (
   }
 }
 
+test "with no noise level, a raised signal stays recovered only if it beats the closest baseline" (
+  spare: Side,
+  width: Side,
+  seed: u16,
+  tenths: Tenths,
+) {
+  (penalty, floor) = (each(Penalty.all), F64(tenths) / 10.0)
+  rows = sample_rows(:dense, 2 + width + spare, width, seed)
+  exact = model.times(rows, model.noise(width, Int(seed) + 1))
+  measurements = model.with_noise(exact, 0.1, Int(seed) + 2)
+  instrument = Instrument.from_matrix(rows, penalty)
+  plain = instrument.recover(measurements, none, dampings)
+  outcome = instrument.recover(measurements, none, dampings, floor)
+
+  closest = model.baseline_residual(rows, measurements, match penalty {
+    :size => 0
+    :slope => 1
+    :curvature => min(2, width)
+  })
+
+  signal = outcome.best_effort().signal
+  is_spoiled = signal != plain.best_effort().signal
+    and model.distance(model.times(rows, signal), measurements) >= closest
+  expect if plain is :recovered(_) and not is_spoiled {
+    outcome is :recovered(_)
+  } else {
+    outcome is :undecided(_)
+  }
+}
+
 // A level this many times as high explains the measurements with no floor too, so the bands assume
 // it. It's a power of two, which scales their deviations exactly.
 const louder = 1_048_576.0
@@ -80,7 +110,10 @@ test "a floor raises a damping's points and bands, and leaves the rest of it alo
     (found, expected) = (outcome.best_effort(), plain.best_effort())
     for i, trial in found.trials { expect trial.validation == expected.trials[i].validation }
     if noise is none {
-      expect (outcome is :recovered(_)) == (plain is :recovered(_))
+      if found.raised.is_empty() or plain is :undecided(_) {
+        expect (outcome is :recovered(_)) == (plain is :recovered(_))
+      }
+
       expect found.damping == expected.damping and found.noise == expected.noise
     }
 

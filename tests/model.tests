@@ -69,6 +69,23 @@ pub fn residual_maker(
   maker
 }
 
+// Returns the matrix that measures a constant, and for a second baseline a ramp.
+pub fn measured_baselines(rows: [List<F64>], count: Size) -> List<List<F64>> {
+  shapes = List.filled_by(count, power => List.filled_by(rows[0].size, i => F64(i).powi(power)))
+  rows.map(row => times(shapes, row))
+}
+
+// Returns how far the closest sum of that many baselines misses the measurements.
+pub fn baseline_residual(rows: [List<F64>], measurements: [F64], count: Size) -> F64 {
+  misses = if count == 0 {
+    copy measurements
+  } else {
+    times(residual_maker(measured_baselines(rows, count), 0.0), measurements)
+  }
+
+  (sum_of_squares(misses) / F64(rows.size)).sqrt()
+}
+
 // Returns the width of a point that's this mix of the true ones, or none if it isn't seen.
 pub fn width(weights: [F64], point: Int) -> F64? {
   own = weights[point]

@@ -71,24 +71,16 @@ fn check_against_model(
   expect judged.score.is_near(score, 1e3 * tolerance)
   expect judged.noise.is_near(misfit / squares.sqrt(), 1e3 * tolerance)
 
-  on_baselines = measured_baselines(rows, baselines)
-  misses = model.times(model.residual_maker(on_baselines, 0.0), measurements)
-  closest = (model.sum_of_squares(misses) / F64(height)).sqrt()
+  closest = model.baseline_residual(rows, measurements, baselines)
   if not judged.score.is_near(closest, tolerance) {
     expect (instrument.recover(measurements, none, [damping]) is :recovered(_))
       == (judged.score < closest)
   }
 }
 
-// Returns the matrix that measures a constant, and for a second baseline a ramp.
-fn measured_baselines(rows: [List<F64>], count: Size) -> List<List<F64>> {
-  shapes = List.filled_by(count, power => List.filled_by(rows[0].size, i => F64(i).powi(power)))
-  rows.map(row => model.times(shapes, row))
-}
-
 // Says whether a constant is measured as zeros, or for curvature in proportion to a ramp.
 fn hides_a_baseline(rows: [List<F64>], penalty: Penalty) -> Bool {
-  [constant, ramp] = model.transposed(measured_baselines(rows, 2)) else panic("there are two")
+  [constant, ramp] = model.transposed(model.measured_baselines(rows, 2)) else panic("there are two")
   if penalty == :slope or rows[0].size == 1 { return model.sum_of_squares(constant) < 1e-24 }
   for i in 0..rows.size {
     for j in 0..i {
@@ -114,7 +106,7 @@ fn cancellation(rows: [List<F64>], baseline: [F64]) -> F64 {
 // The line that's seen least is close to a constant, or to a ramp less the constant that best
 // imitates it. Half the limit allows for the difference.
 fn barely_sees_a_line(rows: [List<F64>]) -> Bool {
-  [constant, ramp] = model.transposed(measured_baselines(rows, 2)) else panic("there are two")
+  [constant, ramp] = model.transposed(model.measured_baselines(rows, 2)) else panic("there are two")
   level = model.times([constant], ramp)[0] / model.sum_of_squares(constant)
   cancellation(rows, rows[0].map(_ => 1.0)) >= 5e5
     or cancellation(rows, List.filled_by(rows[0].size, i => F64(i) - level)) >= 5e5
