@@ -22,6 +22,7 @@ These hold whether size, slope or curvature is damped, and with a floor or witho
 13. A call that gives no floor has none, and floors don't change its answers or slow it down.
 14. A point that has a width has an own share that, times that width, is above 0.01.
 15. An instrument that sees a baseline too faintly for right answers is refused when I make it.
+16. With no noise level, a signal that a floor raised is never recovered unless it fits my measurements better than the closest baseline does.
 
 ## Other rules
 - The noise level is in the measurements' own unit, and is the same for all that aren't masked. It's compared with a residual, which is a root mean square too, with no hidden margin.

@@ -30,7 +30,7 @@ demo/main.stet is a longer program, which separates two spectral lines and plots
 | `Instrument.from_kernel(…, max_entries: 100_000_000)` | Raises or lowers the limit on the kernel's matrix, which is 25,000,000 entries. |
 | `Instrument.from_matrix(…, penalty: :slope)`, and the same for `from_kernel` | Chooses what's damped: `:size` (the default), `:slope` or `:curvature`. |
 | `recover(measurements, noise: level)` | Uses the strongest damping whose residual stays within the level. If none does, the outcome is `:unexplained`. |
-| `recover(measurements)` | Uses the damping that cross-validation scores best, and estimates the noise. If that predicts the measurements no better than the closest baseline does (zeros, if size is damped), the outcome is `:undecided`. |
+| `recover(measurements)` | Uses the damping that cross-validation scores best, and estimates the noise. If that predicts the measurements no better than the closest baseline does (zeros, if size is damped), the outcome is `:undecided`. A floor can make it so too. |
 | `recover(…, dampings: [0.1, 0.01])` | Tries your dampings, in place of the 182 that run from dropping everything to damping nothing. |
 | `recover(…, floor: 0.0)` | Raises each point that would be below the floor to it. There's none by default. |
 | `measure(signal)` | Smears a signal, with no noise. |
@@ -80,7 +80,8 @@ A floor is in the signal's own unit, and works with a noise level or without, wh
 
 - **Each point that would be below it is raised to it exactly,** and listed in `raised`. The other points keep the values that the damping gives them, and aren't fitted again.
 - **A band** reaches 1.96 deviations to each side of the point as you get it, but its low end stops at the floor, even if the point wasn't raised.
-- **A damping's components, score, noise estimate, deviations and blur take no account of the floor.** So with no noise level, it changes neither the damping nor the outcome.
+- **A damping's components, score, noise estimate, deviations and blur take no account of the floor.** So with no noise level, it doesn't change the damping.
+- **With no noise level, a raised signal is `:undecided` unless its residual is below the closest baseline's** (that of zeros, if size is damped). A floor that's only somewhat too high can still be `:recovered`, with the same noise and deviations. The residual shows it, by being well above the noise.
 - **Every residual is that of the raised signal.** So with a noise level, a floor can change the damping, or make the outcome `:unexplained`. That outcome's bands still assume a noise of at least its residual, which is the one way that a floor changes a damping's deviations.
 - **Expect `:unexplained` for sharp peaks with little noise,** since the dips beside them were part of the fit. The demo's spectrum has noise of 0.002, and with a floor of 0 its closest fit misses by about 0.005. `best_effort()` returns that signal, which keeps to the floor too.
 
@@ -101,7 +102,7 @@ These hold whichever of the three is damped, with a floor or without (rules.stet
 
 The rules are:
 - **With a noise level,** the outcome is `:recovered` exactly when some damping that was tried has a residual within it, and you get the strongest of those. Otherwise it's `:unexplained`, and holds the closest fit, or the first if several tie.
-- **With no noise level,** the damping is the first of those with the best score. The outcome is `:recovered` if that score is below the closest baseline's residual, and otherwise `:undecided`. If size is damped, a signal of zeros stands in for the baseline.
+- **With no noise level,** the damping is the first of those with the best score. The outcome is `:recovered` if that score is below the closest baseline's residual, and so is the signal's own residual if a point was raised. Otherwise it's `:undecided`. If size is damped, a signal of zeros stands in for the baseline. That the baseline is really the closest is only tested.
 - **What's tried** is exactly the dampings that you give, or else the whole default list, which ends in 0. Each residual and score belongs to its own damping, and the residual that's reported is from the signal that you get.
 - **No point, and no end of a band, is below the floor,** whatever the outcome. A point that the chosen damping puts below it is exactly at it, and the others are untouched. `raised` lists just the points that changed, in rising order, and so none if there's no floor.
 - **Each point has a band** for the chosen damping. It reaches 1.96 deviations to each side of the point that you get, but stops at the floor. The bands assume the level that you gave, or the chosen damping's estimate if you gave none. If the outcome is unexplained, they assume an estimate that's at least the residual.

@@ -37,8 +37,9 @@ pub type Outcome =
   // too low or the instrument is wrong. This holds the closest fit, which is often mostly noise.
   | unexplained(Recovery)
   // With no noise level, cross-validation couldn't tell signal from noise: no damping predicts the
-  // measurements better than the closest baseline does, or than zeros if size is damped. This holds
-  // the best that was tried, which is only a guess.
+  // measurements better than the closest baseline does, or than zeros if size is damped. Or a floor
+  // raised the signal until it fits no better than that. This holds the best that was tried, which
+  // is only a guess.
   | undecided(Recovery)
 
 pub data Recovery {
@@ -189,7 +190,8 @@ pub fn Instrument.measure(self, signal: [F64]) -> List<F64> fails Problem {
 // baselines down to none at all, with ten to each power of ten.
 //
 // Each point that would be below the `floor` is raised to it. Residuals are those of the raised
-// signals, so with a noise level, a floor can change the damping and the outcome.
+// signals, so with a noise level, a floor can change the damping and the outcome. With none, a
+// raised signal is undecided unless it fits better than the closest baseline does.
 pub fn Instrument.recover(
   self,
   measurements: [F64],
@@ -456,7 +458,10 @@ fn Instrument.choose_by_validation(
 
   (at, best) = choice.best_validated(trials) else fail :noise_needed
   recovery = @recovery(measurements, trials, at, best.noise, floor)
-  if best.score < @baseline_residual(measurements) {
+  to_beat = @baseline_residual(measurements)
+
+  // A score takes no account of the floor, so only the residual shows what raising has cost.
+  if best.score < to_beat and (recovery.raised.is_empty() or recovery.residual < to_beat) {
     :recovered(recovery)
   } else {
     :undecided(recovery)
