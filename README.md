@@ -87,13 +87,33 @@ A floor is in the signal's own unit, and works with a noise level or without, wh
 
 ## Reading the answer
 - **The noise level is a ceiling** on the root mean square of the errors. A sample's errors exceed their standard deviation about half the time, so allow some room: a factor of 1 + 2/√(2m) for m measurements is usually enough. If some measurements are noisier than others, divide each one and its row by its own deviation first.
-- **To mask a bad measurement,** set it and its row to 0. It then counts for nothing, as if you had deleted it. The noise level, the m above and every residual are about the other measurements alone.
+- **To mask a bad measurement,** set it and its row to 0. It then counts for nothing, as if you had deleted it. The noise level, the m above and every residual are about the other measurements alone. Zeroing the reading alone isn't masking: it's taken for a real reading of 0, and can ruin the signal. For a kernel, see the next section.
 - **The bands cover noise alone,** for the damping that was chosen. The blur that's left lowers a narrow peak by more than they show, so read them beside the widths.
 - **Give the noise level if you know it.** Cross-validation sometimes takes noise for signal, and then the outcome is still `:recovered`, with bands that are too narrow. For the kernel above, its noise estimate was under a quarter of the truth in up to 10% of runs on a smooth signal of 40 points, and in about 3% on 200 or 1,000. On a spiky signal with little noise, it was up to 20%.
 - **Don't copy or interpolate measurements** to fill a gap, but mask it. The bands and cross-validation assume independent errors. Without a noise level, one copy of a measurement and its row can pass for proof that there's no noise, and ruin the signal.
 - **Making an instrument is the slow step,** so reuse it. It took 2 s for 1,000 points, 14 s for 2,000 and 3 minutes (and 600 MB) for 4,000. A recovery of 1,000 points then took 0.3 s. A kernel costs as much as a matrix, so this suits spectra and profiles, and not whole photographs.
 - **A kernel's matrix may have 25,000,000 entries,** counted as measurements times points. That's 5,000 points, or fewer with `:full` edges, whose extra measurements count. A larger one fails at once with `:too_many_entries`, which holds the entries `needed` and the `limit`. Raise it with `max_entries` only if you have the memory, since running out stops your program. `from_matrix` has no limit.
 - **At that limit,** 5,000 points took 6 to 9 minutes and 1.0 GB to make, and 12 to 18 s to recover (slow/limit.stet). The other extreme, 25,000,000 weights on one point, took 4 s to make, and 2.8 GB with a recovery. For twice the points, expect four times the memory, and eight times as long or more.
+
+## Masking a kernel's measurement
+Get the kernel's rows by measuring one point at a time, which gives the matrix's columns. Then mask the row and the reading, and make an instrument from the rows. This masks the bad reading in the middle, and recovers `[290, 291, 292, 293, 294]`:
+
+```stet
+kernel = Instrument.from_kernel([0.25, 0.5, 0.25], 5, :mirror)
+var measurements = [290.25, 291.0, 999.0, 293.0, 293.75]
+
+size = kernel.signal_size()
+columns = List.filled_by(size, point => {
+  kernel.measure(List.filled_by(size, i => if i == point { 1.0 } else { 0.0 }))
+})
+
+var rows = List.filled_by(kernel.measurement_count(), at => columns.map(column => column[at]))
+rows[2] = List.filled(size, 0.0)
+measurements[2] = 0.0
+outcome = Instrument.from_matrix(rows, :curvature).recover(measurements, noise: 0.01)
+```
+
+The rows keep the kernel's edges. But they're now a matrix, so **slope and curvature no longer go round the ends,** even if the edges were `:wrap`. A gap at one end then isn't bridged from the other.
 
 ## What's proved
 These hold whichever of the three is damped, with a floor or without (rules.stet has the terms). They share two gaps:

@@ -200,6 +200,24 @@ test "a spectrum with a quarter masked is recovered within the level of the rest
     and model.distance(model.times(rows, found.signal), measurements) <= level
 }
 
+test "a kernel's measurement is masked as README.md shows" {
+  kernel = Instrument.from_kernel([0.25, 0.5, 0.25], 5, :mirror)
+  var measurements = [290.25, 291.0, 999.0, 293.0, 293.75]
+
+  size = kernel.signal_size()
+  columns = List.filled_by(size, point => {
+    kernel.measure(List.filled_by(size, i => if i == point { 1.0 } else { 0.0 }))
+  })
+
+  var rows = List.filled_by(kernel.measurement_count(), at => columns.map(column => column[at]))
+  rows[2] = List.filled(size, 0.0)
+  measurements[2] = 0.0
+  outcome = Instrument.from_matrix(rows, :curvature).recover(measurements, noise: 0.01)
+
+  :recovered(found) = outcome else panic("wrong outcome")
+  expect model.distance(found.signal, [290.0, 291.0, 292.0, 293.0, 294.0]) < 1e-9
+}
+
 test "with every measurement masked, it's undecided" {
   expect Instrument.from_matrix([[0.0], [0.0]]).recover([0.0, 0.0]) is :undecided(found)
     and found.signal == [0.0]
