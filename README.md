@@ -90,6 +90,7 @@ A floor is in the signal's own unit, and works with a noise level or without, wh
 - **To mask a bad measurement,** set it and its row to 0. It then counts for nothing, as if you had deleted it. The noise level, the m above and every residual are about the other measurements alone. Zeroing the reading alone isn't masking: it's taken for a real reading of 0, and can ruin the signal. For a kernel, see the next section.
 - **The bands cover noise alone,** for the damping that was chosen. The blur that's left lowers a narrow peak by more than they show, so read them beside the widths.
 - **Give the noise level if you know it.** Cross-validation sometimes takes noise for signal, and then the outcome is still `:recovered`, with bands that are too narrow. For the kernel above, its noise estimate was under a quarter of the truth in up to 10% of runs on a smooth signal of 40 points, and in about 3% on 200 or 1,000. On a spiky signal with little noise, it was up to 20%.
+- **If your readings are rounded, give a level that covers the rounding.** For noise of deviation s and a step of q, that's √(s² + q²/12), with the room above. With the demo's readings rounded to two decimals and no level, 33 of 200 runs were `:recovered` with an error above the peak's height, against 6 unrounded. A level of 0.0022, which covers the noise alone, ruined 113. At 0.004, which covers both, all 200 were recovered with an error under 0.08.
 - **Don't copy or interpolate measurements** to fill a gap, but mask it. The bands and cross-validation assume independent errors. Without a noise level, one copy of a measurement and its row can pass for proof that there's no noise, and ruin the signal.
 - **Making an instrument is the slow step,** so reuse it. It took 2 s for 1,000 points, 14 s for 2,000 and 3 minutes (and 600 MB) for 4,000. A recovery of 1,000 points then took 0.3 s. A kernel costs as much as a matrix, so this suits spectra and profiles, and not whole photographs.
 - **A kernel's matrix may have 25,000,000 entries,** counted as measurements times points. That's 5,000 points, or fewer with `:full` edges, whose extra measurements count. A larger one fails at once with `:too_many_entries`, which holds the entries `needed` and the `limit`. Raise it with `max_entries` only if you have the memory, since running out stops your program. `from_matrix` has no limit.

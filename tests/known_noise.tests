@@ -108,3 +108,12 @@ test "an answer that no float can hold is refused" {
   expect Instrument.from_matrix([[1e-200]]).recover([1e200], 1.0) fails :overflow
   expect Instrument.from_matrix([[1e308, 1e308], [1e308, 1e308]]) fails :overflow
 }
+
+test "rounded readings are recovered with a level that covers the rounding" {
+  truth = model.two_hills(40)
+  instrument = Instrument.from_matrix(model.gaussian_blur(40, 2.5))
+  noisy = model.with_noise(instrument.measure(truth), 0.002, each(0..20))
+  level = (0.002).hypot(0.01 / (12.0).sqrt()) * (1.0 + 2.0 / (80.0).sqrt())
+  expect instrument.recover(noisy.map(x => (100.0 * x).round() / 100.0), level) is :recovered(found)
+    and model.distance(found.signal, truth) < 0.1
+}
