@@ -2,8 +2,6 @@
 
 ## Open questions
 - **Should a row that all but cancels be refused for being heavy?** A row's weight alone is no reason to refuse. But rows that all but cancel spoil the answer once they outweigh those that see the baseline well, so by rule 15 that's refused. The kernel `[0.3333333333, 0.3333333333, -0.6666666667]`, as five rows with repeating edges, is accepted beside a row `[1e-6, 0, 0, 0, 0]`, but not beside `[1e-8, 0, 0, 0, 0]`.
-- **Should a floor be able to change the damping and the outcome?** The ticket doesn't say, and rules 1 and 2 are about the signal that I get. So each damping's residual is that of its signal after it's raised. With a noise level, a floor can then pick another damping, or leave the measurements unexplained, where raising the points by hand would have hidden the miss. That's common for sharp peaks with little noise.
-- **Should an unexplained outcome's bands ignore the floor too?** The ticket says that deviations take no account of it. But these assume a noise of at least the residual, and a raised signal that misses widely could otherwise get bands of no width, against rule 4. So that one noise follows the raised signal's residual.
 
 ## Rules that must always hold
 These hold whether size, slope or curvature is damped, and with a floor or without.
@@ -30,6 +28,8 @@ These hold whether size, slope or curvature is damped, and with a floor or witho
 - Equal rows with equal measurements are separate readings, since the input can't tell them from copies.
 - One damping that overflows fails the call, even if it wouldn't have been chosen. A floor doesn't hide a point that overflows downward, and one so high that a residual or a band overflows fails the call too.
 - A bad floor is refused after bad measurements, a bad level and bad dampings, and before `:overflow` and `:noise_needed`, which only good input gets.
+- Every residual is that of the raised signal. So with a noise level, a floor can change the damping and the outcome.
+- An unexplained outcome's noise follows its raised signal's residual, which is the one way that a floor changes a damping's deviations.
 - A point is compared with the floor with no margin, so one that rounding leaves just below it is raised, and listed. -0 is at a floor of 0.
 - A width counts the points that are mixed in. It isn't a distance, since a matrix's columns needn't lie along a line.
 - There are as many components as measurements or points, whichever is fewer, and masked measurements count for that. With fewer measurements, the detail that's never measured isn't a component, and shows in the widths.
