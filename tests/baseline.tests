@@ -3,15 +3,12 @@
 import unblur { Edges, Instrument, Penalty }
 import ../src/helpers { Side, sample_rows }
 import ../src/vector
+import ./checks { agrees }
 import ./model
 
 fn line(size: Size, penalty: Penalty, wraps: Bool) -> List<F64> {
   tilt = if penalty == :curvature and not wraps { -3.7 } else { 0.0 }
   List.filled_by(size, i => 290.1 + tilt * F64(i))
-}
-
-fn agrees(found: F64, expected: F64) -> Bool {
-  found.is_near(expected, 1e-9 * max(1.0, expected.abs()))
 }
 
 fn check_baseline_changes_nothing(

@@ -2,6 +2,7 @@
 
 import unblur { Edges, Instrument, Penalty }
 import ../src/helpers { Side, sample_rows }
+import ./checks { rows_of }
 import ./model
 
 const truth: List<F64> = [1.0, 2.0, 4.0, 3.0, 2.0]
@@ -12,9 +13,8 @@ fn thirds(decimals: Int) -> List<F64> {
   [1.0, 1.0, -2.0].map(x => (x / 3.0 * unit).round() / unit)
 }
 
-fn rows_of(kernel: [F64], edges: Edges) -> List<List<F64>> {
-  instrument = Instrument.from_kernel(kernel, 5, edges)
-  model.transposed(model.terms(:size, false, 5).map(point => instrument.measure(point)))
+fn kernel_rows(kernel: [F64], edges: Edges) -> List<List<F64>> {
+  rows_of(Instrument.from_kernel(kernel, 5, edges))
 }
 
 fn pin(point: Int, weight: F64) -> List<F64> {
@@ -34,7 +34,7 @@ test "a kernel whose weights all but cancel is refused, and so is its matrix" {
   (kernel, edges) = (thirds(each(10, 11, 12)), each(Edges.repeat, Edges.mirror))
   penalty = each(Penalty.slope, Penalty.curvature)
   expect Instrument.from_kernel(kernel, 5, edges, penalty: penalty) fails :unseen_baseline
-  expect Instrument.from_matrix(rows_of(kernel, edges), penalty) fails :unseen_baseline
+  expect Instrument.from_matrix(kernel_rows(kernel, edges), penalty) fails :unseen_baseline
 }
 
 test "that kernel is still undone if size is damped" {
@@ -58,7 +58,7 @@ test "with fewer decimals, it's answered rightly unless it's refused" {
 }
 
 test "a heavy row is no reason to refuse" {
-  var rows = rows_of([0.2, 0.6, 0.2], :zero)
+  var rows = kernel_rows([0.2, 0.6, 0.2], :zero)
   rows[2] = pin(2, 1e9)
   check_is_undone(Instrument.from_matrix(rows, each(:slope, :curvature)), truth, 0.001, 1e-6)
 }
@@ -69,12 +69,12 @@ test "a light row is no reason to refuse, though it alone sees a constant" {
 }
 
 test "a light row isn't drowned by the rounding in rows that add up to 0" {
-  rows = rows_of([0.1, 0.2, -0.3], :repeat) + [pin(0, 1e-12)]
+  rows = kernel_rows([0.1, 0.2, -0.3], :repeat) + [pin(0, 1e-12)]
   check_is_undone(Instrument.from_matrix(rows, each(:slope, :curvature)), truth, 1e-12, 0.001)
 }
 
 test "a row that's too light to be heard doesn't rescue weights that all but cancel" {
-  (rows, penalty) = (rows_of(thirds(10), :repeat), each(Penalty.slope, Penalty.curvature))
+  (rows, penalty) = (kernel_rows(thirds(10), :repeat), each(Penalty.slope, Penalty.curvature))
   expect Instrument.from_matrix(rows + [pin(0, each(1e-12, 1e-30))], penalty) fails :unseen_baseline
   check_is_undone(Instrument.from_matrix(rows + [pin(0, 1e-6)], penalty), truth, 1e-9, 1e-6)
 }

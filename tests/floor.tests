@@ -1,18 +1,7 @@
 // Worked examples of keeping a signal from going below a floor.
 
 import unblur { Instrument, Outcome, Penalty, Recovery }
-
-fn identity(size: Size, penalty: Penalty = :size) -> Instrument {
-  Instrument.from_kernel([1.0], size, :zero, penalty: penalty)
-}
-
-// The examples are given to six figures.
-fn check(found: [F64], expected: [F64]) {
-  expect found.size == expected.size
-  for i, x in expected { expect found[i].is_near(x, 5e-6 * x.abs() + 1e-12) }
-}
-
-fn deviations(found: Recovery) -> List<F64> { found.bands.map(band => band.deviation) }
+import ./checks { check_six_figures, deviations, identity, two_points_thrice }
 
 fn lows(found: Recovery) -> List<F64> { found.bands.map(band => band.low) }
 
@@ -27,17 +16,17 @@ fn recover_dip(floor: F64?) -> Recovery {
 test "a point below the floor is raised to it, and listed" {
   found = recover_dip(0.0)
   expect found.damping == 1.0 and found.signal == [4.0, 0.0, 2.0] and found.raised == [1]
-  check(deviations(found), [1.35, 1.35, 1.35])
+  check_six_figures(deviations(found), [1.35, 1.35, 1.35])
   expect found.blur.all(blur => blur.own_share == 0.5 and blur.width == 1.0)
-  check(lows(found), [1.354, 0.0, 0.0])
-  check(highs(found), [6.646, 2.646, 4.646])
+  check_six_figures(lows(found), [1.354, 0.0, 0.0])
+  check_six_figures(highs(found), [6.646, 2.646, 4.646])
 }
 
 test "a band stops at the floor, though its point wasn't raised" {
   found = recover_dip(-1.0)
   expect found.signal == [4.0, -0.25, 2.0] and found.raised == []
-  check(lows(found), [1.354, -1.0, -0.646])
-  check(highs(found), [6.646, 2.396, 4.646])
+  check_six_figures(lows(found), [1.354, -1.0, -0.646])
+  check_six_figures(highs(found), [6.646, 2.396, 4.646])
 }
 
 test "a floor below every band changes nothing" {
@@ -48,7 +37,7 @@ test "a floor below every band changes nothing" {
 test "a point that's exactly at the floor wasn't raised" {
   :recovered(found) = identity(2).recover([0.0, 0.0], 1.0, [1.0], 0.0) else panic("wrong outcome")
   expect found.signal == [0.0, 0.0] and found.raised == [] and lows(found) == [0.0, 0.0]
-  check(highs(found), [0.98, 0.98])
+  check_six_figures(highs(found), [0.98, 0.98])
 }
 
 test "the dips beside a peak are raised" {
@@ -56,14 +45,14 @@ test "the dips beside a peak are raised" {
   (measurements, dampings) = ([0.0, 1.0, 2.0, 1.0, 0.0], [1.0, 0.25, 0.0])
   :recovered(plain) = instrument.recover(measurements, 0.25, dampings) else panic("wrong outcome")
   expect plain.damping == 0.25
-  check(plain.signal, [-0.4, 1.0, 2.4, 1.0, -0.4])
+  check_six_figures(plain.signal, [-0.4, 1.0, 2.4, 1.0, -0.4])
 
   :recovered(found) =
     instrument.recover(measurements, 0.25, dampings, 0.0) else panic("wrong outcome")
   expect found.damping == 0.25 and found.raised == [0, 4]
-  check(found.signal, [0.0, 1.0, 2.4, 1.0, 0.0])
+  check_six_figures(found.signal, [0.0, 1.0, 2.4, 1.0, 0.0])
   first = found.bands[0]
-  check([first.deviation, first.low, first.high], [0.385681, 0.0, 0.755935])
+  check_six_figures([first.deviation, first.low, first.high], [0.385681, 0.0, 0.755935])
 }
 
 test "a floor works with curvature, and moves with a constant baseline" {
@@ -72,25 +61,24 @@ test "a floor works with curvature, and moves with a constant baseline" {
   outcome = identity(4, :curvature).recover(measurements, 2.5, [10.0, 1.0, 0.0], offset)
   :recovered(found) = outcome else panic("wrong outcome")
   expect found.damping == 1.0 and found.raised == [0]
-  check(found.signal.map(x => x - offset), [0.0, 0.333333, 3.33333, 8.66667])
-  check(lows(found).map(x => x - offset), [0.0, 0.0, 0.512121, 4.48530])
-  check(highs(found).map(x => x - offset), [4.18137, 3.15455, 6.15455, 12.8480])
+  check_six_figures(found.signal.map(x => x - offset), [0.0, 0.333333, 3.33333, 8.66667])
+  check_six_figures(lows(found).map(x => x - offset), [0.0, 0.0, 0.512121, 4.48530])
+  check_six_figures(highs(found).map(x => x - offset), [4.18137, 3.15455, 6.15455, 12.8480])
 }
 
 // Two points are read three times each, with no noise level. The offset moves the floor too.
 fn read_thrice(floor: F64, penalty: Penalty = :size, offset: F64 = 0.0) -> Outcome {
-  rows: List<List<F64>> = [[1.0, 0.0], [1.0, 0.0], [1.0, 0.0], [0.0, 1.0], [0.0, 1.0], [0.0, 1.0]]
   readings = [-1.5, -0.5, 0.5, 9.0, 10.0, 11.0].map(x => x + offset)
-  Instrument.from_matrix(rows, penalty).recover(readings, none, [10.0, 1.0, 0.1], floor + offset)
+  two_points_thrice(penalty).recover(readings, none, [10.0, 1.0, 0.1], floor + offset)
 }
 
 test "a floor works with no noise level" {
   :recovered(found) = read_thrice(0.0) else panic("wrong outcome")
   expect found.damping == 0.1 and found.raised == [0]
-  check(found.signal, [0.0, 9.96678])
+  check_six_figures(found.signal, [0.0, 9.96678])
   judged = found.trials[2].validation else panic("no score")
-  check([judged.score, found.noise], [2.48082, 1.00041])
-  check(deviations(found), [0.575669, 0.575669])
+  check_six_figures([judged.score, found.noise], [2.48082, 1.00041])
+  check_six_figures(deviations(found), [0.575669, 0.575669])
 }
 
 test "with no noise level, a raised signal is undecided unless it fits better than zeros" {
@@ -103,8 +91,8 @@ test "with no noise level, a raised signal is undecided unless it fits better th
   outcome = read_thrice(floor)
   expect if is_recovered { outcome is :recovered(_) } else { outcome is :undecided(_) }
   found = outcome.best_effort()
-  check(found.signal, [floor, second])
-  check([found.residual, found.damping, found.noise], [residual, 0.1, 1.00041])
+  check_six_figures(found.signal, [floor, second])
+  check_six_figures([found.residual, found.damping, found.noise], [residual, 0.1, 1.00041])
 }
 
 test "with slope, a raised signal has to fit better than the closest constant" {
@@ -113,8 +101,8 @@ test "with slope, a raised signal has to fit better than the closest constant" {
   offset = each(0.0, 100.0)
   outcome = read_thrice(floor, :slope, offset)
   expect if is_recovered { outcome is :recovered(_) } else { outcome is :undecided(_) }
-  check(outcome.best_effort().signal.map(x => x - offset), [floor, 9.96523])
-  check([outcome.best_effort().residual], [residual])
+  check_six_figures(outcome.best_effort().signal.map(x => x - offset), [floor, 9.96523])
+  check_six_figures([outcome.best_effort().residual], [residual])
 }
 
 test "a signal that's raised to zeros only ties with them, and is undecided" {
@@ -143,9 +131,9 @@ test "a damping whose signal only fits before it's raised is passed over" {
   expect identity(2).recover([4.0, -2.0], 1.8, [1.0, 0.5, 0.0]).best_effort().damping == 1.0
   :recovered(found) =
     identity(2).recover([4.0, -2.0], 1.8, [1.0, 0.5, 0.0], 0.0) else panic("wrong outcome")
-  check(found.trials.map(trial => trial.residual), [2.0, 1.52315, 1.41421])
+  check_six_figures(found.trials.map(trial => trial.residual), [2.0, 1.52315, 1.41421])
   expect found.damping == 0.5
-  check(found.signal, [3.2, 0.0])
+  check_six_figures(found.signal, [3.2, 0.0])
 }
 
 test "a damping whose signal only fits after it's raised is chosen" {
@@ -158,7 +146,7 @@ test "measurements far below the floor are unexplained, and the bands show it" {
   :unexplained(closest) = identity(1).recover([-5.0], 1.0, [0.0], 0.0) else panic("wrong outcome")
   expect closest.signal == [0.0] and closest.raised == [0] and lows(closest) == [0.0]
   expect closest.residual == 5.0 and closest.noise == 5.0
-  check(highs(closest), [9.8])
+  check_six_figures(highs(closest), [9.8])
 }
 
 test "an undecided signal is raised too" {

@@ -3,6 +3,7 @@
 import random
 import unblur { Instrument, Outcome, Penalty }
 import ../src/helpers { Side, Texture, sample_rows }
+import ./checks { agrees, check_six_figures, deviations }
 import ./model
 
 test "a dead pixel that's masked doesn't pass for a measurement with no noise" {
@@ -73,10 +74,6 @@ test "masked measurements change nothing under weak damping either" (
 ) {
   rows = sample_rows(:dense, height, width, seed)
   check_blanks_change_nothing(rows, [1e-6, 1e-16, 1e-200, 0.0], blanks, seed)
-}
-
-fn agrees(found: F64, expected: F64) -> Bool {
-  found.is_near(expected, 1e-9 * max(1.0, expected.abs()))
 }
 
 fn check_same_answer(masked: Outcome, deleted: Outcome) {
@@ -236,37 +233,30 @@ fn read_twice(noise: F64?, dampings: [F64]?) -> Outcome {
     .recover([1.0, 3.0, 0.0, 0.0], noise, dampings)
 }
 
-fn has_six_figures(found: F64, expected: F64) -> Bool { found.is_near(expected, 5e-6 * expected) }
-
 test "masking doesn't loosen the noise level" {
   :unexplained(closest) = read_twice(0.8, none) else panic("wrong outcome")
-  expect has_six_figures(closest.signal[0], 2.0) and has_six_figures(closest.residual, 1.0)
-  expect has_six_figures(closest.noise, 1.41421)
-  expect has_six_figures(closest.bands[0].deviation, 1.0)
+  check_six_figures([closest.signal[0], closest.residual, closest.noise], [2.0, 1.0, 1.41421])
+  check_six_figures(deviations(closest), [1.0])
 }
 
 test "masking doesn't let a stronger damping through" {
   :recovered(found) = read_twice(1.2, [2.0, 1.0, 0.5, 0.0]) else panic("wrong outcome")
-  for i, expected in [1.66667, 1.20185, 1.02439, 1.0] {
-    expect has_six_figures(found.trials[i].residual, expected)
-  }
-
-  expect found.damping == 0.5 and has_six_figures(found.signal[0], 1.77778)
-  expect has_six_figures(found.bands[0].deviation, 0.754247)
+  check_six_figures(found.trials.map(trial => trial.residual), [1.66667, 1.20185, 1.02439, 1.0])
+  expect found.damping == 0.5
+  check_six_figures(found.signal, [1.77778])
+  check_six_figures(deviations(found), [0.754247])
 }
 
 test "a residual leaves out masked measurements with no noise level too" {
   found = read_twice(none, [0.0]).best_effort()
-  expect has_six_figures(found.signal[0], 2.0) and has_six_figures(found.residual, 1.0)
-  expect has_six_figures(found.noise, 1.41421)
+  check_six_figures([found.signal[0], found.residual, found.noise], [2.0, 1.0, 1.41421])
 }
 
 test "a dark reading that isn't 0 still counts" {
   instrument = Instrument.from_matrix([[1.0], [1.0], [0.0], [0.0]])
   :unexplained(closest) =
     instrument.recover([1.0, 3.0, 2.0, 0.0], 1.3, [0.0]) else panic("wrong outcome")
-  expect has_six_figures(closest.signal[0], 2.0) and has_six_figures(closest.residual, 1.41421)
-  expect has_six_figures(closest.noise, 1.73205)
+  check_six_figures([closest.signal[0], closest.residual, closest.noise], [2.0, 1.41421, 1.73205])
 }
 
 test "with every measurement masked, zeros are within any noise level" {

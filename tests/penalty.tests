@@ -1,17 +1,7 @@
 // Worked examples of damping slope and curvature.
 
 import unblur { Edges, Fate, Instrument, Penalty, Recovery }
-
-fn identity(size: Size, penalty: Penalty) -> Instrument {
-  rows = List.filled_by(size, i => List.filled_by(size, j => if i == j { 1.0 } else { 0.0 }))
-  Instrument.from_matrix(rows, penalty)
-}
-
-// The examples are given to six figures.
-fn check(found: [F64], expected: [F64]) {
-  expect found.size == expected.size
-  for i, x in expected { expect found[i].is_near(x, 5e-6 * x.abs() + 1e-12) }
-}
+import ./checks { check_six_figures, deviations, identity, two_points_thrice }
 
 fn singular_values(found: Recovery) -> List<F64> {
   found.components.map(each => each.singular_value)
@@ -19,27 +9,25 @@ fn singular_values(found: Recovery) -> List<F64> {
 
 fn baselines(found: Recovery) -> List<Bool> { found.components.map(each => each.is_baseline) }
 
-fn deviations(found: Recovery) -> List<F64> { found.bands.map(band => band.deviation) }
-
 test "slope leaves a constant alone" {
   instrument = identity(2, :slope)
   :recovered(found) =
     instrument.recover([289.0, 291.0], 0.7, [2.0, 1.0, 0.5, 0.0]) else panic("wrong outcome")
-  check(found.trials.map(trial => trial.residual), [0.888889, 0.666667, 0.333333, 0.0])
+  check_six_figures(found.trials.map(trial => trial.residual), [0.888889, 0.666667, 0.333333, 0.0])
   expect found.damping == 1.0
-  check(found.signal, [289.667, 290.333])
-  check(deviations(found), [0.521749, 0.521749])
-  check(found.blur.map(blur => blur.own_share), [0.666667, 0.666667])
-  check(found.blur.filter_map(blur => blur.width), [1.25, 1.25])
+  check_six_figures(found.signal, [289.667, 290.333])
+  check_six_figures(deviations(found), [0.521749, 0.521749])
+  check_six_figures(found.blur.map(blur => blur.own_share), [0.666667, 0.666667])
+  check_six_figures(found.blur.filter_map(blur => blur.width), [1.25, 1.25])
 
   expect baselines(found) == [true, false]
   expect found.components.map(each => each.fate) == [Fate.kept, Fate.damped]
-  check(singular_values(found), [1.0, 0.707107])
-  check(found.components.map(each => each.share), [1.0, 0.333333])
+  check_six_figures(singular_values(found), [1.0, 0.707107])
+  check_six_figures(found.components.map(each => each.share), [1.0, 0.333333])
 
   by_default = instrument.recover([289.0, 291.0], 0.7).best_effort()
   expect by_default.trials.size == 182
-  check([by_default.trials[0].damping, by_default.damping], [70.7107, 0.890195])
+  check_six_figures([by_default.trials[0].damping, by_default.damping], [70.7107, 0.890195])
 }
 
 test "curvature leaves a straight line alone" {
@@ -48,27 +36,29 @@ test "curvature leaves a straight line alone" {
     each(([0.0, 7.0, 0.0], [2.0, 3.0, 2.0]), ([10.0, 27.0, 30.0], [12.0, 23.0, 32.0]))
   :recovered(found) =
     instrument.recover(measurements, 3.0, [2.0, 1.0, 0.0]) else panic("wrong outcome")
-  check(found.signal, signal)
-  check([found.damping, found.residual], [1.0, 2.82843])
-  check(deviations(found), [2.74420, 1.76705, 2.74420])
+  check_six_figures(found.signal, signal)
+  check_six_figures([found.damping, found.residual], [1.0, 2.82843])
+  check_six_figures(deviations(found), [2.74420, 1.76705, 2.74420])
   expect baselines(found) == [true, true, false]
-  check(singular_values(found), [1.0, 1.0, 0.408248])
-  check(found.components.map(each => each.share), [1.0, 1.0, 1.0 / 7.0])
-  check(instrument.blur_weights(0, 1.0), [6.0 / 7.0, 2.0 / 7.0, -1.0 / 7.0])
+  check_six_figures(singular_values(found), [1.0, 1.0, 0.408248])
+  check_six_figures(found.components.map(each => each.share), [1.0, 1.0, 1.0 / 7.0])
+  check_six_figures(instrument.blur_weights(0, 1.0), [6.0 / 7.0, 2.0 / 7.0, -1.0 / 7.0])
 }
 
 test "slope bridges a masked gap" {
   instrument = Instrument.from_matrix([[1.0, 0.0, 0.0], [0.0, 0.0, 0.0], [0.0, 0.0, 1.0]], :slope)
   :recovered(found) =
     instrument.recover([10.0, 0.0, 14.0], 1.1, [2.0, 1.0, 0.0]) else panic("wrong outcome")
-  check(found.signal, [11.0, 12.0, 13.0])
-  check([found.damping, found.residual], [1.0, 1.0])
-  check(singular_values(found), [0.816497, 1.0, 0.0])
-  check(instrument.blur_weights(0, 1.0), [0.75, 0.0, 0.25])
-  check(instrument.blur_weights(1, 1.0), [0.5, 0.0, 0.5])
-  check([found.bands[1].deviation], [0.777817])
+  check_six_figures(found.signal, [11.0, 12.0, 13.0])
+  check_six_figures([found.damping, found.residual], [1.0, 1.0])
+  check_six_figures(singular_values(found), [0.816497, 1.0, 0.0])
+  check_six_figures(instrument.blur_weights(0, 1.0), [0.75, 0.0, 0.25])
+  check_six_figures(instrument.blur_weights(1, 1.0), [0.5, 0.0, 0.5])
+  check_six_figures([found.bands[1].deviation], [0.777817])
   expect found.blur[1].width is none
-  check(instrument.recover([10.0, 0.0, 14.0], 1.1, [0.0]).best_effort().signal, [10.0, 12.0, 14.0])
+  check_six_figures(instrument.recover([10.0, 0.0, 14.0], 1.1, [0.0]).best_effort().signal, [
+    10.0, 12.0, 14.0,
+  ])
 }
 
 fn spike(edges: Edges, penalty: Penalty) -> Recovery {
@@ -78,33 +68,31 @@ fn spike(edges: Edges, penalty: Penalty) -> Recovery {
 }
 
 test "roughness goes round the ends with wrapping edges alone" {
-  check(spike(:wrap, :slope).signal, [7.0, 3.0, 2.0, 3.0])
-  check(spike(each(:zero, :repeat, :mirror, :full), :slope).signal, [
+  check_six_figures(spike(:wrap, :slope).signal, [7.0, 3.0, 2.0, 3.0])
+  check_six_figures(spike(each(:zero, :repeat, :mirror, :full), :slope).signal, [
     9.28571, 3.57143, 1.42857, 0.714286,
   ])
 
   curved = spike(:wrap, :curvature)
-  check(curved.signal, [5.47059, 3.52941, 2.47059, 3.52941])
+  check_six_figures(curved.signal, [5.47059, 3.52941, 2.47059, 3.52941])
   expect baselines(curved) == [true, false, false, false]
-  check(singular_values(curved), [1.0, 0.5, 0.5, 0.25])
+  check_six_figures(singular_values(curved), [1.0, 0.5, 0.5, 0.25])
 }
 
 test "it's undecided if no score beats the closest baseline" {
   :undecided(found) = identity(4, :slope).recover([101.0, 99.0, 101.0, 99.0], none, [10.0, 1.0])
     else panic("wrong outcome")
-  check(found.trials.filter_map(trial => trial.validation?.score), [3.02693, 3.99511])
-  check([found.damping, found.noise], [10.0, 1.15851])
+  check_six_figures(found.trials.filter_map(trial => trial.validation?.score), [3.02693, 3.99511])
+  check_six_figures([found.damping, found.noise], [10.0, 1.15851])
 }
 
 test "a step is recovered with no noise level" {
-  rows = List.filled_by(6, i => List.filled_by(2, j => if i / 3 == j { 1.0 } else { 0.0 }))
   measurements = [99.0, 100.0, 101.0, 109.0, 110.0, 111.0]
-  :recovered(found) = Instrument.from_matrix(rows, :slope)
-      .recover(measurements, none, [10.0, 1.0, 0.1])
+  :recovered(found) = two_points_thrice(:slope).recover(measurements, none, [10.0, 1.0, 0.1])
     else panic("wrong outcome")
-  check(found.signal, [100.033, 109.967])
-  check([found.damping, found.noise], [0.1, 1.00082])
-  check(found.trials[2..].filter_map(trial => trial.validation?.score), [2.48184])
+  check_six_figures(found.signal, [100.033, 109.967])
+  check_six_figures([found.damping, found.noise], [0.1, 1.00082])
+  check_six_figures(found.trials[2..].filter_map(trial => trial.validation?.score), [2.48184])
 }
 
 test "an instrument that can't see a baseline is refused, unless size is damped" {
@@ -120,26 +108,26 @@ test "an instrument that can't see a baseline is refused, unless size is damped"
 test "if only a baseline is seen, only a damping of 0 is tried" {
   instrument = Instrument.from_matrix([[1.0, 1.0, 1.0], [2.0, 2.0, 2.0]], :slope)
   :unexplained(found) = instrument.recover([6.0, 13.0], 0.1) else panic("wrong outcome")
-  check(singular_values(found), [3.87298, 0.0])
+  check_six_figures(singular_values(found), [3.87298, 0.0])
   expect found.trials.map(trial => trial.damping) == [0.0]
-  check(found.signal, [2.13333, 2.13333, 2.13333])
-  check([found.residual, found.noise], [0.316228, 0.447214])
+  check_six_figures(found.signal, [2.13333, 2.13333, 2.13333])
+  check_six_figures([found.residual, found.noise], [0.316228, 0.447214])
 }
 
 test "if the baselines fit any measurements, a noise level is needed" {
   instrument = identity(2, :curvature)
   :recovered(found) = instrument.recover([1.0, 3.0], 0.1) else panic("wrong outcome")
-  check(found.signal, [1.0, 3.0])
+  check_six_figures(found.signal, [1.0, 3.0])
   expect instrument.recover([1.0, 3.0], none, [1.0]) fails :noise_needed
 }
 
 test "an own share may be above 1 or below 0" {
   instrument = Instrument.from_matrix([[2.0, -1.0]], :slope)
   :recovered(found) = instrument.recover([3.0], 0.1) else panic("wrong outcome")
-  check(found.signal, [3.0, 3.0])
-  check(deviations(found), [0.1, 0.1])
-  check(instrument.blur_weights(each(0, 1), found.damping), [2.0, -1.0])
-  check(found.blur.map(blur => blur.own_share), [2.0, -1.0])
+  check_six_figures(found.signal, [3.0, 3.0])
+  check_six_figures(deviations(found), [0.1, 0.1])
+  check_six_figures(instrument.blur_weights(each(0, 1), found.damping), [2.0, -1.0])
+  check_six_figures(found.blur.map(blur => blur.own_share), [2.0, -1.0])
   expect found.blur[0].width is some(width) and width.is_near(1.25, 1e-12)
   expect found.blur[1].width is none
 }

@@ -2,6 +2,7 @@
 
 import unblur { Edges, Instrument, Penalty }
 import ../src/helpers { Side, Texture, sample_rows }
+import ./checks { rows_of }
 import ./model
 
 // Returns half the gradient of the sum of the squares by which the rows miss their targets, or 0.
@@ -126,8 +127,7 @@ test "a matrix matches the model" (texture: Texture, height: Side, width: Side, 
 test "a kernel matches the model" (taps: Side, size: Side, edges: Edges, seed: u16) {
   penalty = each(Penalty.slope, Penalty.curvature)
   instrument = Instrument.from_kernel(model.noise(taps, seed), size, edges, penalty: penalty)
-  rows = model.transposed(model.terms(:size, false, size).map(point => instrument.measure(point)))
-  check_against_model(instrument, rows, penalty, edges == :wrap, seed)
+  check_against_model(instrument, rows_of(instrument), penalty, edges == :wrap, seed)
 }
 
 test "a baseline that's too faint for the model is still fitted" {

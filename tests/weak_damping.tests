@@ -50,7 +50,9 @@ fn score(residual: F64, left: [F64]) -> F64 {
 }
 
 // Rounding in the weakest singular value is about a hundred millionth of it.
-fn agrees(found: F64, expected: F64) -> Bool { found.is_near(expected, 1e-6 * expected) }
+fn matches_closed_form(found: F64, expected: F64) -> Bool {
+  found.is_near(expected, 1e-6 * expected)
+}
 
 test "the signal, bands, blur and shares match the closed form at any damping" {
   damping = each(1e2, 1.0, 1e-2, 1e-4, 1e-6, 1e-7, 1e-8, 1e-9, 1e-12, 1e-16, 0.0)
@@ -63,15 +65,19 @@ test "the signal, bands, blur and shares match the closed form at any damping" {
   gains = List.filled_by(size, k => shares[k] / spectrum()[k])
   signal = filtered(measurements, gains)
   expect model.distance(found.signal, signal) < 1e-6 * mean_square(signal).sqrt()
-  expect found.bands.all(band => agrees(band.deviation, 5.0 * mean_square(gains).sqrt()))
+  expect found.bands.all(
+    band => matches_closed_form(band.deviation, 5.0 * mean_square(gains).sqrt())
+  )
 
-  for i, share in shares.sorted().reversed() { expect agrees(found.components[i].share, share) }
+  for i, share in shares.sorted().reversed() {
+    expect matches_closed_form(found.components[i].share, share)
+  }
 
   own = mean(shares)
   points = mean_square(shares) / (own * own)
   width: F64? = if own * points > 0.01 { points } else { none }
   for point, blur in found.blur {
-    expect agrees(blur.own_share, own)
+    expect matches_closed_form(blur.own_share, own)
     expect model.is_same_width(blur.width, width, 1e-6 * points)
     spike = List.filled_by(size, i => if i == point { 1.0 } else { 0.0 })
     expect model.distance(instrument.blur_weights(point, damping), filtered(spike, shares))
@@ -92,8 +98,8 @@ test "every default damping's residual and score match the closed form" {
     expect trial.residual.is_near(residual, 1e-6)
 
     judged = trial.validation else panic("a damped trial has no score")
-    expect agrees(judged.score, score(residual, left))
-    expect agrees(judged.noise, residual / mean_square(left).sqrt())
+    expect matches_closed_form(judged.score, score(residual, left))
+    expect matches_closed_form(judged.noise, residual / mean_square(left).sqrt())
   }
 }
 
@@ -110,8 +116,9 @@ test "scores keep their digits when the misfit is tiny" {
   left = [1.0, 0.5].map(s => damping * damping / (s * s + damping * damping))
     + spare.filter(value => value != 0.0).map(_ => 1.0)
   residual = mean_square(List.filled_by(left.size, i => left[i] * measurements[i])).sqrt()
-  expect agrees(found.noise, residual / mean_square(left).sqrt())
-  expect found.trials[0].validation is some(judged) and agrees(judged.score, score(residual, left))
+  expect matches_closed_form(found.noise, residual / mean_square(left).sqrt())
+  expect found.trials[0].validation is some(judged)
+    and matches_closed_form(judged.score, score(residual, left))
 }
 
 test "weak dampings only share a score once it has stopped changing" {
@@ -128,5 +135,5 @@ test "rounding in the strong measurements isn't taken for noise" {
   // The two strong components have a singular value of 5, and all of the measurements' length.
   rows: List<List<F64>> = [[3.0, 4.0, 0.0], [4.0, -3.0, 0.0], [0.0, 0.0, 5e-12]]
   found = Instrument.from_matrix(rows).recover([0.28, 0.96, 0.0], none, [1e-20]).best_effort()
-  expect agrees(found.noise, 1e-24)
+  expect matches_closed_form(found.noise, 1e-24)
 }

@@ -1,15 +1,12 @@
 // Worked examples of which points have a width.
 
 import unblur { Blur, Instrument }
+import ./checks { check_six_figures, identity, two_points_thrice }
 
-fn identity(size: Size) -> Instrument { Instrument.from_kernel([1.0], size, :zero) }
-
-fn has_six_figures(found: F64, expected: F64) -> Bool { found.is_near(expected, 5e-6 * expected) }
-
-fn check(blur: Blur, own_share: F64, width: F64?) {
-  expect has_six_figures(blur.own_share, own_share)
+fn check_blur(blur: Blur, own_share: F64, width: F64?) {
+  check_six_figures([blur.own_share], [own_share])
   match width {
-    some(expected) => expect blur.width is some(found) and has_six_figures(found, expected)
+    some(expected) => check_six_figures([blur.width else panic("no width")], [expected])
     none => expect blur.width is none
   }
 }
@@ -17,33 +14,34 @@ fn check(blur: Blur, own_share: F64, width: F64?) {
 test "a point that's measured alone has a width until it's dropped" {
   (damping, own_share, width) = each((9.0, 0.0121951, some(1.0)), (10.0, 0.00990099, none))
   for blur in identity(2).recover([5.0, 1.0], 4.0, [damping]).best_effort().blur {
-    check(blur, own_share, width)
+    check_blur(blur, own_share, width)
   }
 }
 
 test "a dropped point has no width beside one that's seen" {
   instrument = Instrument.from_matrix([[1.0, 0.0], [0.0, 0.01]])
   blur = instrument.recover([5.0, 1.0], 4.0, [1.0]).best_effort().blur
-  check(blur[0], 0.5, 1.0)
-  check(blur[1], 0.00009999, none)
+  check_blur(blur[0], 0.5, 1.0)
+  check_blur(blur[1], 0.00009999, none)
 }
 
 test "an average of many points keeps its width, though each own share is small" {
   instrument = Instrument.from_matrix([List.filled(200, 0.005)], each(:size, :slope))
-  for blur in instrument.recover([1.0], 0.1, [0.0]).best_effort().blur { check(blur, 0.005, 200.0) }
+  for blur in instrument.recover([1.0], 0.1, [0.0]).best_effort().blur {
+    check_blur(blur, 0.005, 200.0)
+  }
 }
 
 test "a reading that's damped away doesn't look sharp" {
   readings = List.filled_by(100, i => if i == 50 { 5.0 } else if i % 2 == 0 { 1.0 } else { -1.0 })
   :recovered(found) = identity(100).recover(readings, 1.14) else panic("wrong outcome")
-  expect has_six_figures(found.damping, 100.0) and has_six_figures(found.signal[50], 0.00049995)
+  check_six_figures([found.damping, found.signal[50]], [100.0, 0.00049995])
   expect found.blur.all(blur => blur.width is none)
 }
 
 test "a point that only the floor holds up doesn't look sharp" {
-  rows: List<List<F64>> = [[1.0, 0.0], [1.0, 0.0], [1.0, 0.0], [0.0, 1.0], [0.0, 1.0], [0.0, 1.0]]
   readings = [99.5, 100.5, 101.5, 99.5, 100.5, 101.5]
   :recovered(found) =
-    Instrument.from_matrix(rows).recover(readings, 1.0, floor: 100.0) else panic("wrong outcome")
+    two_points_thrice().recover(readings, 1.0, floor: 100.0) else panic("wrong outcome")
   expect found.signal == [100.0, 100.0] and found.blur.all(blur => blur.width is none)
 }
