@@ -149,6 +149,15 @@ test "measurements far below the floor are unexplained, and the bands show it" {
   check_six_figures(highs(closest), [9.8])
 }
 
+test "if size is damped, an unexplained outcome's noise depends on where 0 is" {
+  (floor, noise) = each((0.0, 0.559762), (100.0, 1.37113))
+  readings = [-1.0, -0.5, -0.1, -0.3, -0.2, -0.7].map(x => x + floor)
+  outcome = two_points_thrice().recover(readings, 0.1, [10.0, 1.0], floor)
+  :unexplained(closest) = outcome else panic("wrong outcome")
+  expect closest.damping == 10.0 and closest.signal == [floor, floor] and closest.raised == [0, 1]
+  check_six_figures([closest.residual, closest.noise], [0.559762, noise])
+}
+
 test "an undecided signal is raised too" {
   expect Instrument.from_matrix([[0.0], [0.0]]).recover([0.0, 0.0], floor: 2.0) is :undecided(found)
     and found.signal == [2.0]

@@ -43,6 +43,16 @@ test "the damping is the strongest whose residual stays within the noise" (
   }
 }
 
+test "README.md's first example gives the numbers that it shows" {
+  measurements = [0.01, 0.24, 1.01, 1.49, 1.02, 0.25, -0.01, 0.01]
+  instrument = Instrument.from_kernel([0.25, 0.5, 0.25], measurements.size, :zero)
+  :recovered(found) = instrument.recover(measurements, noise: 0.015) else panic("wrong outcome")
+  expect found.signal.map(value => value.to_fixed(2)).join(" ")
+    == "0.03 -0.05 1.07 1.87 1.07 0.02 -0.06 0.05"
+  expect found.bands.map(band => band.deviation.to_fixed(2)).join(" ")
+    == "0.04 0.05 0.04 0.04 0.04 0.04 0.05 0.04"
+}
+
 test "damping recovers what plain inversion ruins" {
   truth = model.two_hills(40)
   instrument = Instrument.from_matrix(model.gaussian_blur(40, 2.5))

@@ -1,9 +1,9 @@
 // A caller masks a bad measurement by giving it a weight of 0, which blanks both it and its row.
 
 import random
-import unblur { Instrument, Outcome, Penalty }
+import unblur { Fate, Instrument, Outcome, Penalty }
 import ../src/helpers { Side, Texture, sample_rows }
-import ./checks { agrees, check_six_figures, deviations }
+import ./checks { agrees, check_six_figures, deviations, identity, rows_of }
 import ./model
 
 test "a dead pixel that's masked doesn't pass for a measurement with no noise" {
@@ -215,6 +215,25 @@ test "a kernel's measurement is masked as README.md shows" {
   expect model.distance(found.signal, [290.0, 291.0, 292.0, 293.0, 294.0]) < 1e-9
 }
 
+test "a wrapping kernel's rows don't bridge a masked gap round the ends" {
+  var rows = rows_of(Instrument.from_kernel([1.0], 4, :wrap))
+  rows[0] = List.filled(4, 0.0)
+  instrument = Instrument.from_matrix(rows, :slope)
+  :recovered(found) =
+    instrument.recover([0.0, 2.0, 4.0, 8.0], 0.1, [0.0]) else panic("wrong outcome")
+  check_six_figures(found.signal, [2.0, 2.0, 4.0, 8.0])
+  expect found.blur[0].width is none
+  check_six_figures(instrument.blur_weights(0, 0.0), [0.0, 1.0, 0.0, 0.0])
+}
+
+test "zeroing a reading alone isn't masking" {
+  outcome = identity(3, :slope).recover([10.0, 0.0, 14.0], 1.1, [2.0, 1.0, 0.0])
+  :recovered(found) = outcome else panic("wrong outcome")
+  expect found.damping == 0.0
+  check_six_figures(found.signal, [10.0, 0.0, 14.0])
+  check_six_figures(deviations(found), [1.1, 1.1, 1.1])
+}
+
 test "with every measurement masked, it's undecided" {
   expect Instrument.from_matrix([[0.0], [0.0]]).recover([0.0, 0.0]) is :undecided(found)
     and found.signal == [0.0]
@@ -270,6 +289,25 @@ test "masking doesn't hide a faint component" {
   (masked_rows, measurements) = with_blanks(rows, [1.0, 1.0], each(0, 100), 1)
   expect Instrument.from_matrix(masked_rows).recover(measurements, 0.1) is :recovered(found)
     and found.signal[1] > 0.8e14
+}
+
+// Four rows of zeros have this reading, beside a component that's barely above the cutoff.
+fn beside_blank_rows(reading: F64) -> Outcome {
+  rows: List<List<F64>> = [[1.0, 0.0], [0.0, 1e-15]]
+  Instrument.from_matrix(rows + List.filled(4, List.filled(2, 0.0)))
+    .recover([3.0, 2e-15] + List.filled(4, reading), 0.1, [0.0], floor: 1.0)
+}
+
+test "dark readings can drop a component, and leave its point to the floor" {
+  :recovered(masked) = beside_blank_rows(0.0) else panic("wrong outcome")
+  check_six_figures(masked.signal, [3.0, 2.0])
+  expect masked.components.map(each => each.fate) == [Fate.kept, Fate.kept]
+  expect masked.raised == []
+
+  :recovered(dark) = beside_blank_rows(0.1) else panic("wrong outcome")
+  check_six_figures(dark.signal + [dark.residual], [3.0, 1.0, 0.0816497])
+  expect dark.components.map(each => each.fate) == [Fate.kept, Fate.dropped]
+  expect dark.raised == [1] and dark.blur[1].width is none
 }
 
 type FewRows = Int where 0 <= it <= 12

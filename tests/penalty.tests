@@ -105,6 +105,23 @@ test "an instrument that can't see a baseline is refused, unless size is damped"
   expect Instrument.from_kernel([0.1, 0.2, -0.3], 5, :wrap, penalty: :size) succeeds
 }
 
+test "a kernel that adds up to 0 still sees a constant at a zero edge" {
+  expect Instrument.from_kernel([1.0, -1.0], 3, :repeat, penalty: :slope) fails :unseen_baseline
+
+  instrument = Instrument.from_kernel([1.0, -1.0], 3, :zero, penalty: :slope)
+  :recovered(found) = instrument.recover([5.0, 1.0, 2.0], 0.1, [0.0]) else panic("wrong outcome")
+  check_six_figures(found.signal, [5.0, 6.0, 8.0])
+  check_six_figures(deviations(found), [0.1, 0.141421, 0.173205])
+}
+
+test "a single point has one baseline, even for curvature" {
+  instrument = Instrument.from_kernel([2.0], 1, :zero, penalty: :curvature)
+  :recovered(found) = instrument.recover([6.0], 0.1) else panic("wrong outcome")
+  check_six_figures(found.signal, [3.0])
+  check_six_figures(deviations(found), [0.05])
+  expect baselines(found) == [true] and found.trials.map(trial => trial.damping) == [0.0]
+}
+
 test "if only a baseline is seen, only a damping of 0 is tried" {
   instrument = Instrument.from_matrix([[1.0, 1.0, 1.0], [2.0, 2.0, 2.0]], :slope)
   :unexplained(found) = instrument.recover([6.0, 13.0], 0.1) else panic("wrong outcome")
