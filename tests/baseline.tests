@@ -59,28 +59,14 @@ test "adding a baseline's measurements adds that baseline, and changes nothing e
   instrument = Instrument.from_matrix(sample_rows(:dense, 2 + spare, width, seed), penalty)
   measurements = model.noise(2 + spare, Int(seed) + 1)
 
-  // Rounding picks among scores or closest fits that tie, so those get one damping at a time.
-  for noise in [none, some(0.1), some(0.8)] {
-    for damping in [1e6, 1.0, 0.01] {
-      check_baseline_changes_nothing(instrument, line(width, penalty, false), measurements, noise, [
-        damping,
-      ])
-    }
-  }
-}
+  // A floor can only be moved along with a constant.
+  (floor, loose_level) = each((none, 0.8), (some(-0.3), 1.5), (some(0.2), 1.5))
+  baseline = if floor is none { line(width, penalty, false) } else { List.filled(width, 290.1) }
 
-test "adding a constant baseline and moving the floor with it changes nothing else" (
-  spare: Side,
-  width: Side,
-  seed: u16,
-) {
-  penalty = each(Penalty.slope, Penalty.curvature)
-  instrument = Instrument.from_matrix(sample_rows(:dense, 2 + spare, width, seed), penalty)
-  measurements = model.noise(2 + spare, Int(seed) + 1)
-  (constant, floor) = (List.filled(width, 290.1), each(-0.3, 0.2))
-  for noise in [none, some(0.1), some(1.5)] {
+  // Rounding picks among scores or closest fits that tie, so those get one damping at a time.
+  for noise in [none, some(0.1), some(loose_level)] {
     for damping in [1e6, 1.0, 0.01] {
-      check_baseline_changes_nothing(instrument, constant, measurements, noise, [damping], floor)
+      check_baseline_changes_nothing(instrument, baseline, measurements, noise, [damping], floor)
     }
   }
 }

@@ -56,12 +56,7 @@ test "with no noise level, a raised signal stays recovered only if it beats the 
   plain = instrument.recover(measurements, none, dampings)
   outcome = instrument.recover(measurements, none, dampings, floor)
 
-  closest = model.baseline_residual(rows, measurements, match penalty {
-    :size => 0
-    :slope => 1
-    :curvature => min(2, width)
-  })
-
+  closest = model.baseline_residual(rows, measurements, model.baseline_count(penalty, false, width))
   signal = outcome.best_effort().signal
   is_spoiled = signal != plain.best_effort().signal
     and model.distance(model.times(rows, signal), measurements) >= closest

@@ -93,6 +93,31 @@ fn check_same_answer(masked: Outcome, deleted: Outcome) {
   }
 }
 
+// An instrument, and what it measured.
+type Setup { instrument: Instrument, measurements: List<F64> }
+
+fn Setup.recover(self, noise: F64?, dampings: [F64], floor: F64? = none) -> Outcome {
+  @instrument.recover(@measurements, noise, dampings, floor)
+}
+
+// Returns random measurements through these rows, with this many masked ones put in.
+fn set_up(rows: List<List<F64>>, penalty: Penalty, blanks: Size, seed: Int) -> Setup {
+  (masked_rows, measurements) = with_blanks(rows, model.noise(rows.size, seed + 1), blanks, seed)
+  Setup { instrument: Instrument.from_matrix(masked_rows, penalty), measurements }
+}
+
+// Rounding picks among scores or closest fits that tie, so this tries one damping at a time.
+fn check_each_damping(masked: Setup, deleted: Setup, noise: F64?, floor: F64? = none) {
+  for damping in [4.0, 0.5, 0.01] {
+    outcome = masked.recover(noise, [damping], floor)
+    check_same_answer(outcome, deleted.recover(noise, [damping], floor))
+
+    components = outcome.best_effort().components
+    expect components.size == min(masked.measurements.size, masked.instrument.signal_size())
+    expect components.count(each => each.singular_value > 0.0) <= deleted.measurements.size
+  }
+}
+
 // Some textures have rows of zeros, which get dark readings, so these are drawn beside masked ones.
 test "masking a measurement gives what deleting it would" (
   texture: Texture,
@@ -101,57 +126,29 @@ test "masking a measurement gives what deleting it would" (
   blanks: Side,
   seed: u16,
 ) {
-  rows = sample_rows(texture, height, width, seed)
-  measurements = model.noise(height, Int(seed) + 1)
-  (masked_rows, masked_measurements) = with_blanks(rows, measurements, blanks, seed)
-  (masked, deleted) = (Instrument.from_matrix(masked_rows), Instrument.from_matrix(rows))
-
-  // Rounding picks among scores or closest fits that tie, so those get one damping at a time.
-  for noise in [none, some(0.0), some(0.1), some(0.5), some(1.0)] {
-    for damping in [4.0, 0.5, 0.01] {
-      outcome = masked.recover(masked_measurements, noise, [damping])
-      check_same_answer(outcome, deleted.recover(measurements, noise, [damping]))
-      expect outcome.best_effort().components.size == min(height + blanks, width)
-    }
-  }
-
-  // This level is just enough for the middle damping.
-  level = 1.001 * deleted.recover(measurements, 0.0, [0.5]).best_effort().residual
-  check_same_answer(
-    masked.recover(masked_measurements, level, [0.01, 4.0, 0.5, 0.6]),
-    deleted.recover(measurements, level, [0.01, 4.0, 0.5, 0.6]),
-  )
-}
-
-test "masking gives what deleting would with slope and curvature too" (
-  texture: Texture,
-  height: Side,
-  width: Side,
-  blanks: Side,
-  seed: u16,
-) {
-  penalty = each(Penalty.slope, Penalty.curvature)
-  rows = sample_rows(texture, height, width, seed)
-  measurements = model.noise(height, Int(seed) + 1)
-  (masked_rows, masked_measurements) = with_blanks(rows, measurements, blanks, seed)
-  deleted = Instrument.from_matrix(rows, penalty) catch :unseen_baseline {
-    expect Instrument.from_matrix(masked_rows, penalty) fails :unseen_baseline
+  (rows, penalty) = (sample_rows(texture, height, width, seed), each(Penalty.all))
+  deleted = set_up(rows, penalty, 0, seed) catch :unseen_baseline {
+    expect penalty != :size
+    expect set_up(rows, penalty, blanks, seed) fails :unseen_baseline
     return
   }
 
-  masked = Instrument.from_matrix(masked_rows, penalty)
-  for noise in [none, some(0.1), some(0.5), some(1.0)] {
-    for damping in [4.0, 0.5, 0.01] {
-      expected = deleted.recover(measurements, noise, [damping]) catch :noise_needed {
-        expect masked.recover(masked_measurements, noise, [damping]) fails :noise_needed
-        continue
-      }
+  masked = set_up(rows, penalty, blanks, seed)
+  for level in [0.1, 0.5, 1.0] { check_each_damping(masked, deleted, level) }
+  if height > model.baseline_count(penalty, false, width) {
+    check_each_damping(masked, deleted, none)
+  } else {
+    expect each(masked, deleted).recover(none, [each(4.0, 0.5, 0.01)]) fails :noise_needed
+  }
 
-      outcome = masked.recover(masked_measurements, noise, [damping])
-      check_same_answer(outcome, expected)
-      expect outcome.best_effort().components.size == min(height + blanks, width)
-      expect outcome.best_effort().components.count(each => each.singular_value > 0.0) <= height
-    }
+  // Baselines alone can fit exactly, and then rounding would decide whether these levels are met.
+  if penalty == :size {
+    check_each_damping(masked, deleted, 0.0)
+
+    // This level is just enough for the middle damping.
+    level = 1.001 * deleted.recover(0.0, [0.5]).best_effort().residual
+    dampings = [0.01, 4.0, 0.5, 0.6]
+    check_same_answer(masked.recover(level, dampings), deleted.recover(level, dampings))
   }
 }
 
@@ -163,18 +160,8 @@ test "masking gives what deleting would with a floor too" (
 ) {
   (penalty, floor) = (each(Penalty.all), each(-0.3, 0.2))
   rows = sample_rows(:dense, 2 + spare, width, seed)
-  measurements = model.noise(2 + spare, Int(seed) + 1)
-  (masked_rows, masked_measurements) = with_blanks(rows, measurements, blanks, seed)
-  masked = Instrument.from_matrix(masked_rows, penalty)
-  deleted = Instrument.from_matrix(rows, penalty)
-  for noise in [none, some(0.1), some(1.5)] {
-    for damping in [4.0, 0.5, 0.01] {
-      check_same_answer(
-        masked.recover(masked_measurements, noise, [damping], floor),
-        deleted.recover(measurements, noise, [damping], floor),
-      )
-    }
-  }
+  (masked, deleted) = (set_up(rows, penalty, blanks, seed), set_up(rows, penalty, 0, seed))
+  for noise in [none, some(0.1), some(1.5)] { check_each_damping(masked, deleted, noise, floor) }
 }
 
 test "masking doesn't disturb a baseline that's barely seen" {
@@ -291,11 +278,11 @@ test "masking doesn't hide a faint component" {
     and found.signal[1] > 0.8e14
 }
 
-// Four rows of zeros have this reading, beside a component that's barely above the cutoff.
-fn beside_blank_rows(reading: F64) -> Outcome {
+// Four rows of zeros read this value, beside a component that's barely above the cutoff.
+fn beside_blank_rows(value: F64) -> Outcome {
   rows: List<List<F64>> = [[1.0, 0.0], [0.0, 1e-15]]
   Instrument.from_matrix(rows + List.filled(4, List.filled(2, 0.0)))
-    .recover([3.0, 2e-15] + List.filled(4, reading), 0.1, [0.0], floor: 1.0)
+    .recover([3.0, 2e-15] + List.filled(4, value), 0.1, [0.0], floor: 1.0)
 }
 
 test "dark readings can drop a component, and leave its point to the floor" {

@@ -69,6 +69,14 @@ pub fn residual_maker(
   maker
 }
 
+pub fn baseline_count(penalty: Penalty, wraps: Bool, size: Size) -> Size {
+  match penalty {
+    :size => 0
+    :slope => 1
+    :curvature => if wraps { 1 } else { min(2, size) }
+  }
+}
+
 // Returns the matrix that measures a constant, and for a second baseline a ramp.
 pub fn measured_baselines(rows: [List<F64>], count: Size) -> List<List<F64>> {
   shapes = List.filled_by(count, power => List.filled_by(rows[0].size, i => F64(i).powi(power)))

@@ -43,7 +43,7 @@ test "an instrument at either end of the floats' range is undone" {
   expect found.signal == [2.0] and found.bands[0].deviation == 1.0
 }
 
-test "numbers of any size give finite answers or an overflow" (
+test "numbers of any size give finite answers or a reason" (
   texture: Texture,
   height: Side,
   width: Side,
@@ -55,35 +55,13 @@ test "numbers of any size give finite answers or an overflow" (
   rows = sample_rows(texture, height, width, seed).map(row => row.map(x => x.ldexp(matrix_scale)))
   measurements = model.noise(height, Int(seed) + 1).map(x => x.ldexp(data_scale))
   noise = noise_scale.map(exponent => (1.0).ldexp(exponent))
-  outcome = Instrument.from_matrix(rows).recover(measurements, noise) catch :overflow {
-    // An overflow needs a number that's near the limit, or a quotient that is.
-    loudest = max(data_scale, noise_scale else data_scale)
-    expect max(matrix_scale, loudest) > 950 or loudest - matrix_scale > 900
-    return
-  }
-
-  check_finite(outcome.best_effort())
-}
-
-test "with slope and curvature too, numbers of any size give finite answers or a reason" (
-  texture: Texture,
-  height: Side,
-  width: Side,
-  seed: u16,
-  matrix_scale: Exponent,
-  data_scale: Exponent,
-  noise_scale: Exponent?,
-) {
-  rows = sample_rows(texture, height, width, seed).map(row => row.map(x => x.ldexp(matrix_scale)))
-  measurements = model.noise(height, Int(seed) + 1).map(x => x.ldexp(data_scale))
-  noise = noise_scale.map(exponent => (1.0).ldexp(exponent))
-  penalty = each(Penalty.slope, Penalty.curvature)
+  penalty = each(Penalty.all)
   outcome = Instrument.from_matrix(rows, penalty).recover(measurements, noise) catch problem {
     loudest = max(data_scale, noise_scale else data_scale)
     expect match problem {
       :overflow => max(matrix_scale, loudest) > 950 or loudest - matrix_scale > 900
-      :noise_needed => noise is none
-      else => problem is :unseen_baseline
+      :noise_needed => penalty != :size and noise is none
+      else => penalty != :size and problem is :unseen_baseline
     }
 
     return

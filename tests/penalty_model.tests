@@ -60,7 +60,7 @@ fn check_against_model(
     }
   }
 
-  baselines = if penalty == :curvature and not wraps { min(2, width) } else { 1 }
+  baselines = model.baseline_count(penalty, wraps, width)
   expect (found.trials[0].validation is none) == (height == baselines)
   judged = found.trials[0].validation else return
   maker = model.residual_maker(rows, damping, penalty, wraps)
