@@ -2,7 +2,7 @@
 // normal equations by elimination, and knows nothing of singular values.
 
 import random
-import unblur { Penalty }
+import unblur { Penalty, Validation }
 
 pub fn times(rows: [List<F64>], xs: [F64]) -> List<F64> {
   rows.map(row => {
@@ -67,6 +67,18 @@ pub fn residual_maker(
     .map(column => times(rows, column).map(x => -x))
   for i in 0..maker.size { maker[i][i] += 1.0 }
   maker
+}
+
+// Returns a damping's cross-validation score and noise estimate, given its residual maker.
+pub fn validation(maker: [List<F64>], measurements: [F64]) -> Validation {
+  misfit = sum_of_squares(times(maker, measurements)).sqrt()
+  trace = List.filled_by(maker.size, i => maker[i][i]).sum()
+  squares = maker.sum(row => sum_of_squares(row))
+  fourths = maker.sum(row => sum_of_squares(times(maker, row)))
+  Validation {
+    score: misfit * F64(maker.size).sqrt() / trace * ((2.0 * fourths).sqrt() / squares).exp(),
+    noise: misfit / squares.sqrt(),
+  }
 }
 
 pub fn baseline_count(penalty: Penalty, wraps: Bool, size: Size) -> Size {

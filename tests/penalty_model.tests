@@ -2,7 +2,7 @@
 
 import unblur { Edges, Instrument, Penalty }
 import ../src/helpers { Side, Texture, sample_rows }
-import ./checks { rows_of }
+import ./checks { check_bands_and_blur, check_validation, rows_of }
 import ./model
 
 // Returns half the gradient of the sum of the squares by which the rows miss their targets, or 0.
@@ -43,34 +43,15 @@ fn check_against_model(
   signal = model.times(inverse, measurements)
   expect model.distance(found.signal, signal) < tolerance
   expect found.residual.is_near(model.distance(model.times(rows, signal), measurements), tolerance)
-  for point, gains in inverse {
-    expect found.bands[point].deviation.is_near(
-      found.noise * model.sum_of_squares(gains).sqrt(),
-      tolerance,
-    )
-
-    weights = model.times(model.transposed(rows), gains)
-    own = weights[point]
-    expect model.distance(instrument.blur_weights(point, damping), weights) < tolerance
-    expect found.blur[point].own_share.is_near(own, tolerance)
-    if own < -tolerance or rows.all(row => row[point] == 0.0) {
-      expect found.blur[point].width is none
-    } else if own > 1e6 * tolerance {
-      expect model.is_same_width(found.blur[point].width, model.width(weights, point), 1e-5)
-    }
-  }
+  check_bands_and_blur(instrument, rows, found, inverse, tolerance, own_share => {
+    own_share < -tolerance or own_share > 1e6 * tolerance
+  })
 
   baselines = model.baseline_count(penalty, wraps, width)
   expect (found.trials[0].validation is none) == (height == baselines)
   judged = found.trials[0].validation else return
   maker = model.residual_maker(rows, damping, penalty, wraps)
-  misfit = model.sum_of_squares(model.times(maker, measurements)).sqrt()
-  trace = List.filled_by(height, i => maker[i][i]).sum()
-  squares = maker.sum(row => model.sum_of_squares(row))
-  fourths = maker.sum(row => model.sum_of_squares(model.times(maker, row)))
-  score = misfit * F64(height).sqrt() / trace * ((2.0 * fourths).sqrt() / squares).exp()
-  expect judged.score.is_near(score, 1e3 * tolerance)
-  expect judged.noise.is_near(misfit / squares.sqrt(), 1e3 * tolerance)
+  check_validation(judged, model.validation(maker, measurements), 1e3 * tolerance)
 
   closest = model.baseline_residual(rows, measurements, baselines)
   if not judged.score.is_near(closest, tolerance) {

@@ -1,5 +1,6 @@
 import unblur { Blur, Instrument, Recovery }
 import ../src/helpers { Side, Texture, sample_rows }
+import ./checks { check_bands_and_blur }
 import ./model
 
 test "bands and blur match the model" (
@@ -20,7 +21,7 @@ test "bands and blur match the model" (
     expect recovery.noise.is_near(recovery.residual * (F64(height) / max(left, 1.0)).sqrt(), 1e-10)
   }
 
-  check_against_model(instrument, rows, recovery)
+  check_quality(instrument, rows, recovery)
 }
 
 test "bands and blur are those of the chosen damping, wherever it is in the list" {
@@ -30,7 +31,7 @@ test "bands and blur are those of the chosen damping, wherever it is in the list
   dampings = each([0.05, 3.0, 1.0], [3.0, 0.05, 1.0], [3.0, 1.0, 0.05])
   outcome = instrument.recover(measurements, each(some(0.1), some(1e-6), none), dampings)
   expect outcome.best_effort().damping == 0.05
-  check_against_model(instrument, rows, outcome.best_effort())
+  check_quality(instrument, rows, outcome.best_effort())
 }
 
 test "the default dampings don't make a damped signal look sharp" {
@@ -39,28 +40,16 @@ test "the default dampings don't make a damped signal look sharp" {
   measurements = model.with_noise(instrument.measure(model.two_hills(30)), 0.03, 1)
   :recovered(found) =
     instrument.recover(measurements, each(some(0.04), none)) else panic("wrong outcome")
-  check_against_model(instrument, rows, found)
+  check_quality(instrument, rows, found)
 
   // The two end points are narrower, since they have neighbors on one side only.
   expect found.blur[1..29].all(blur => blur.width is some(width) and width > 2.0)
 }
 
-fn check_against_model(instrument: Instrument, rows: [List<F64>], recovery: Recovery) {
-  (width, damping) = (rows[0].size, recovery.damping)
-  expect recovery.bands.size == width and recovery.blur.size == width
-
-  for point, gains in model.damped_inverse(rows, damping) {
-    band = recovery.bands[point]
-    expect band.deviation.is_near(recovery.noise * model.sum_of_squares(gains).sqrt(), 1e-10)
-    expect band.low.is_near(recovery.signal[point] - 1.96 * band.deviation, 1e-12)
-    expect band.high.is_near(recovery.signal[point] + 1.96 * band.deviation, 1e-12)
-
-    weights = model.times(model.transposed(rows), gains)
-    own = weights[point]
-    expect model.distance(instrument.blur_weights(point, damping), weights) < 1e-10
-    expect recovery.blur[point].own_share.is_near(own, 1e-10)
-    expect model.is_same_width(recovery.blur[point].width, model.width(weights, point), 1e-5)
-  }
+// With size damped, the model keeps enough digits for every width to be compared.
+fn check_quality(instrument: Instrument, rows: [List<F64>], found: Recovery) {
+  inverse = model.damped_inverse(rows, found.damping)
+  check_bands_and_blur(instrument, rows, found, inverse, 1e-10, _ => true)
 }
 
 test "the bands hold the noiseless answer 95% of the time" {

@@ -1,5 +1,6 @@
 import unblur { Instrument }
 import ../src/helpers { Side, Texture, sample_rows }
+import ./checks { check_validation }
 import ./model
 
 test "the damping is the one that the model scores best" (
@@ -16,18 +17,12 @@ test "the damping is the one that the model scores best" (
 
   var lowest = F64.infinity(), chosen = F64.nan()
   for trial in recovery.trials {
-    maker = model.residual_maker(rows, trial.damping)
-    misfit = model.sum_of_squares(model.times(maker, measurements)).sqrt()
-    trace = List.filled_by(height, i => maker[i][i]).sum()
-    squares = maker.sum(row => model.sum_of_squares(row))
-    fourths = maker.sum(row => model.sum_of_squares(model.times(maker, row)))
-    score = misfit * F64(height).sqrt() / trace * ((2.0 * fourths).sqrt() / squares).exp()
-
+    expected = model.validation(model.residual_maker(rows, trial.damping), measurements)
     found = trial.validation else panic("a damped trial has no score")
-    expect found.score.is_near(score, 1e-8) and found.noise.is_near(misfit / squares.sqrt(), 1e-8)
-    lowest = min(lowest, score)
+    check_validation(found, expected, 1e-8)
+    lowest = min(lowest, expected.score)
     if trial.damping == recovery.damping {
-      chosen = score
+      chosen = expected.score
       expect recovery.noise == found.noise
     }
   }
