@@ -1,4 +1,6 @@
-import unblur { Blur, Instrument, Recovery }
+// Bands, and how they and the blur follow the damping. width.tests has the rule for a width.
+
+import unblur { Instrument, Recovery }
 import ../src/helpers { Side, Texture, sample_rows }
 import ./checks { check_bands_and_blur }
 import ./model
@@ -65,50 +67,6 @@ test "the bands hold the noiseless answer 95% of the time" {
   }
 
   expect (F64(inside) / 8000.0).is_near(0.95, 0.01)
-}
-
-fn undamped_blur(rows: List<List<F64>>) -> List<Blur> {
-  Instrument.from_matrix(rows).recover(rows.map(_ => 1.0), 0.1, [0.0]).best_effort().blur
-}
-
-test "a width counts the points that can't be told apart" {
-  blur = undamped_blur([[2.0, 0.0, 0.0, 0.0, 0.0], [0.0, 1.0, 1.0, 1.0, 0.0]])
-  expect blur[0].width is some(alone) and alone.is_near(1.0, 1e-12)
-  expect blur[1..4].all(each => each.width is some(width) and width.is_near(3.0, 1e-12))
-  expect blur[4].width is none
-}
-
-test "an average of many points is as wide as their count" {
-  row = List.filled(300, 1.0) + [0.0]
-  expect undamped_blur([row])[..300]
-    .all(blur => blur.width is some(width) and width.is_near(300.0, 1e-9))
-}
-
-test "a point that's drowned by another is as wide as the signal" {
-  expect undamped_blur([[1.0, 0.1, 0.0]])[1].width == 3.0
-  expect undamped_blur([[1.0, 0.01, 0.0]])[1].width is none
-}
-
-test "a faint point has a width, until its own share times that width is 0.01" {
-  // The second point's own share is about the square of its weight.
-  faint = undamped_blur([[1.0, 0.071]])[1]
-  expect faint.own_share < 0.0051 and faint.width == 2.0
-  expect undamped_blur([[1.0, each(0.07, 1e-3, 1e-4, 1e-6, 1.6e-8, 1.4e-8)]])[1].width is none
-}
-
-test "damping a point that's measured alone doesn't widen it" {
-  (damping, width) = each((1.0, some(1.0)), (9.9, some(1.0)), (1e2, none), (1e4, none), (1e7, none))
-  outcome = Instrument.from_kernel([1.0], 3, :zero).recover([1.0, 2.0, 3.0], 9.0, [damping])
-  expect outcome.best_effort().blur.all(blur => model.is_same_width(blur.width, width, 1e-12))
-}
-
-test "rounding doesn't make a point sharper than sharp" {
-  // Point 4 once had a width of 0.9999999999999989, and an own share above 1.
-  instrument = Instrument.from_kernel([0.2, 0.6, 0.2], 6, :zero)
-  for blur in instrument.recover(List.filled(6, 1.0), 0.1, [0.0]).best_effort().blur {
-    expect 1.0 - 1e-14 < blur.own_share <= 1.0
-    expect blur.width is some(width) and 1.0 <= width < 1.0 + 1e-14
-  }
 }
 
 test "stronger damping trades noise for blur" {

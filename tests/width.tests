@@ -1,13 +1,58 @@
-// Worked examples of which points have a width.
+// Worked examples of which points have a width, and how wide they are.
 
 import unblur { Blur, Instrument }
 import ./checks { check_six_figures, identity, two_points_thrice }
+import ./model
 
 fn check_blur(blur: Blur, own_share: F64, width: F64?) {
   check_six_figures([blur.own_share], [own_share])
   match width {
     some(expected) => check_six_figures([blur.width else panic("no width")], [expected])
     none => expect blur.width is none
+  }
+}
+
+fn undamped_blur(rows: List<List<F64>>) -> List<Blur> {
+  Instrument.from_matrix(rows).recover(rows.map(_ => 1.0), 0.1, [0.0]).best_effort().blur
+}
+
+test "a width counts the points that can't be told apart" {
+  blur = undamped_blur([[2.0, 0.0, 0.0, 0.0, 0.0], [0.0, 1.0, 1.0, 1.0, 0.0]])
+  expect blur[0].width is some(alone) and alone.is_near(1.0, 1e-12)
+  expect blur[1..4].all(each => each.width is some(width) and width.is_near(3.0, 1e-12))
+  expect blur[4].width is none
+}
+
+test "an average of many points is as wide as their count" {
+  row = List.filled(300, 1.0) + [0.0]
+  expect undamped_blur([row])[..300]
+    .all(blur => blur.width is some(width) and width.is_near(300.0, 1e-9))
+}
+
+test "a point that's drowned by another is as wide as the signal" {
+  expect undamped_blur([[1.0, 0.1, 0.0]])[1].width == 3.0
+  expect undamped_blur([[1.0, 0.01, 0.0]])[1].width is none
+}
+
+test "a faint point has a width, until its own share times that width is 0.01" {
+  // The second point's own share is about the square of its weight.
+  faint = undamped_blur([[1.0, 0.071]])[1]
+  expect faint.own_share < 0.0051 and faint.width == 2.0
+  expect undamped_blur([[1.0, each(0.07, 1e-3, 1e-4, 1e-6, 1.6e-8, 1.4e-8)]])[1].width is none
+}
+
+test "damping a point that's measured alone doesn't widen it" {
+  (damping, width) = each((1.0, some(1.0)), (9.9, some(1.0)), (1e2, none), (1e4, none), (1e7, none))
+  outcome = identity(3).recover([1.0, 2.0, 3.0], 9.0, [damping])
+  expect outcome.best_effort().blur.all(blur => model.is_same_width(blur.width, width, 1e-12))
+}
+
+test "rounding doesn't make a point sharper than sharp" {
+  // Point 4 once had a width of 0.9999999999999989, and an own share above 1.
+  instrument = Instrument.from_kernel([0.2, 0.6, 0.2], 6, :zero)
+  for blur in instrument.recover(List.filled(6, 1.0), 0.1, [0.0]).best_effort().blur {
+    expect 1.0 - 1e-14 < blur.own_share <= 1.0
+    expect blur.width is some(width) and 1.0 <= width < 1.0 + 1e-14
   }
 }
 
