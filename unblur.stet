@@ -10,7 +10,7 @@ import ./src/damping { ladder }
 import ./src/floor { points_below, raise_all }
 import ./src/generalized
 import ./src/inversion
-import ./src/kernel as kernels
+import ./src/kernel as kernels { KernelMagnitude }
 import ./src/matrix { Matrix, is_finite_rectangle }
 import ./src/problem { check_damping, check_floor, check_no_overflow, check_noise, check_numbers }
 import ./src/quality
@@ -80,15 +80,16 @@ pub type Instrument { matrix: Matrix, modes: List<Mode>, baseline_count: Size }
 fn Instrument.new(
   take matrix: Matrix,
   penalty: Penalty,
-  wraps: Bool = false,
-  row_error: F64 = 0.0,
+  wraps: Bool,
+  kernel_magnitude: KernelMagnitude,
 ) -> Instrument fails Problem {
   claim if succeeds { result.has_baselines_for(penalty, wraps) }
 
   modes = match penalty {
     :size => svd.decompose(matrix)
-    :slope => generalized.decompose(matrix, Roughness.new(1, wraps, matrix.width), row_error)
-    :curvature => generalized.decompose(matrix, Roughness.new(2, wraps, matrix.width), row_error)
+    :slope => generalized.decompose(matrix, Roughness.new(1, wraps, matrix.width), kernel_magnitude)
+    :curvature =>
+      generalized.decompose(matrix, Roughness.new(2, wraps, matrix.width), kernel_magnitude)
   }
 
   check_no_overflow(modes.map(mode => mode.singular_value))
@@ -113,7 +114,7 @@ pub fn Instrument.from_matrix(take rows: List<List<F64>>, penalty: Penalty = :si
   claim if succeeds { result.has_baselines_for(penalty, false) }
   claim if succeeds { identical(result.matrix.rows, old rows) }
 
-  Instrument.new(Matrix.new(rows), penalty)
+  Instrument.new(Matrix.new(rows), penalty, false, KernelMagnitude.zero())
 }
 
 // The kernel is what a single point of height 1 is smeared into, and it's used without being
@@ -150,7 +151,7 @@ pub fn Instrument.from_kernel(
   claim if succeeds { result.matrix.rows.size * result.matrix.width == needed }
 
   smear = kernels.to_matrix(kernel, signal_size, edges, max_entries)
-  Instrument.new(smear, penalty, edges == :wrap, kernels.folding_error(kernel, edges))
+  Instrument.new(smear, penalty, edges == :wrap, KernelMagnitude.new(kernel, edges))
 }
 
 pub fn Instrument.signal_size(self) -> Size { @matrix.width }

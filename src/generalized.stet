@@ -3,6 +3,7 @@
 // steps, and damping the size of those damps its roughness. So a plain decomposition does the rest.
 
 import math
+import ./kernel { KernelMagnitude }
 import ./matrix { Matrix }
 import ./problem { Problem, check_no_overflow }
 import ./reflection { Frame }
@@ -11,9 +12,12 @@ import ./svd { Mode, Probe }
 import ./vector
 
 // Returns as many modes as `svd.decompose` does, with the baselines first. Their responses are
-// orthonormal, but their patterns needn't be at right angles. If the entries are sums, then
-// `row_error` is how far rounding may have moved a row's total, which cancellation would hide.
-pub fn decompose(matrix: Matrix, roughness: Roughness, row_error: F64) -> List<Mode> fails Problem {
+// orthonormal, but their patterns needn't be at right angles.
+pub fn decompose(
+  matrix: Matrix,
+  roughness: Roughness,
+  kernel_magnitude: KernelMagnitude,
+) -> List<Mode> fails Problem {
   proved require roughness.baseline_count() <= matrix.width
 
   claim succeeds or fails :overflow or fails :unseen_baseline
@@ -31,10 +35,10 @@ pub fn decompose(matrix: Matrix, roughness: Roughness, row_error: F64) -> List<M
     check_no_overflow(svd.decompose(matrix).map(mode => mode.singular_value))
   }
 
-  unfolded = row_error.ldexp(-exponent) / F64.epsilon()
-  largest = max(scale, unfolded)
+  largest = max(scale, kernel_magnitude.scaled(exponent))
   cutoff = roundings * svd.rounding_error(largest, matrix.weighted_height(), matrix.width)
-  magnitudes = rows.map(row => max(math.sum_of(row, x => x.abs()), unfolded))
+  magnitudes =
+    rows.map(row => max(math.sum_of(row, x => x.abs()), kernel_magnitude.scaled(exponent)))
   var modes = baseline_modes(rows, magnitudes, roughness, cutoff)
   count = roughness.baseline_count()
   if modes.size != count or modes.any(mode => mode.singular_value.ldexp(exponent) == 0.0) {

@@ -11,7 +11,11 @@ fn differences(xs: [F64], wraps: Bool) -> List<F64> {
 fn check_decomposition(rows: List<List<F64>>, tolerance: F64) {
   (order, wraps) = (each(1, 2), each(false, true))
   matrix = Matrix.new(rows)
-  modes = decompose(matrix, Roughness.new(order, wraps, matrix.width), 0.0) catch :unseen_baseline {
+  modes = decompose(
+    matrix,
+    Roughness.new(order, wraps, matrix.width),
+    KernelMagnitude.zero(),
+  ) catch :unseen_baseline {
     return
   }
 
@@ -70,7 +74,7 @@ test "rounding error isn't mistaken for a singular value, even for the largest" 
   rows = sample_rows(:dense, height, rank, Int(seed) + 1).map(row => vector.combine(row, factors))
   roughness = Roughness.new(each(1, 2), each(false, true), width)
   expected = min(rank, min(height, width))
-  modes = decompose(Matrix.new(rows), roughness, 0.0) catch :unseen_baseline {
+  modes = decompose(Matrix.new(rows), roughness, KernelMagnitude.zero()) catch :unseen_baseline {
     expect expected < roughness.baseline_count()
     return
   }

@@ -70,14 +70,25 @@ pub fn to_matrix(kernel: [F64], signal_size: Int, edges: Edges, max_entries: Int
   fill(kernel, height, signal_size, edges)
 }
 
-// Returns about how far rounding may have moved the sum of a row, if the edges can fold several of
-// the kernel's weights into one entry.
-pub fn folding_error(kernel: [F64], edges: Edges) -> F64 {
+// The sum of the magnitudes of a kernel's weights, if its edges can fold several into one entry.
+// They can cancel there, and then the matrix doesn't show how large they were.
+pub type KernelMagnitude { shrunk: F64 }
+
+// The plain sum can overflow though no entry does, so it's kept at this power of two of its size.
+const shrinkage = F64.epsilon()
+
+pub fn KernelMagnitude.new(kernel: [F64], edges: Edges) -> KernelMagnitude {
   match edges {
-    :zero | :full => 0.0
-    :repeat | :mirror | :wrap => kernel.sum(weight => F64.epsilon() * weight.abs())
+    :zero | :full => KernelMagnitude.zero()
+    :repeat | :mirror | :wrap => KernelMagnitude { shrunk: kernel.sum(x => shrinkage * x.abs()) }
   }
 }
+
+// This is for a matrix in which nothing was folded.
+pub fn KernelMagnitude.zero() -> KernelMagnitude { KernelMagnitude { shrunk: 0.0 } }
+
+// Returns the magnitude in the unit of `Matrix.scaled_rows`, given the exponent of those.
+pub fn KernelMagnitude.scaled(self, exponent: Int) -> F64 { @shrunk.ldexp(-exponent) / shrinkage }
 
 fn fill(kernel: [F64], height: Size, signal_size: Size, edges: Edges) -> Matrix fails Problem {
   require height >= 1, signal_size >= 1

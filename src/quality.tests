@@ -1,5 +1,6 @@
 import ./generalized
 import ./helpers { Side, Texture, sample_rows }
+import ./kernel { KernelMagnitude }
 import ./matrix { Matrix }
 import ./roughness { Roughness }
 
@@ -11,7 +12,10 @@ test "beside a baseline, a point's weights add up to 1 and give its blur, at any
 ) {
   matrix = Matrix.new(sample_rows(texture, height, size, seed))
   roughness = Roughness.new(each(1, 2), each(false, true), size)
-  modes = generalized.decompose(matrix, roughness, 0.0) catch :unseen_baseline { return }
+  modes = generalized.decompose(matrix, roughness, KernelMagnitude.zero()) catch :unseen_baseline {
+    return
+  }
+
   for damping in [1e300, 1.0, 1e-8, 0.0] {
     for point, found in blur(modes, damping, size) {
       mixed = weights(modes, damping, point, size)
@@ -27,6 +31,6 @@ test "beside a baseline, a point's weights add up to 1 and give its blur, at any
 
 test "weights add up to 1 even if a baseline is barely seen" {
   matrix = Matrix.new(sample_rows(:graded, 2, 7, 384))
-  modes = generalized.decompose(matrix, Roughness.new(2, false, 7), 0.0)
+  modes = generalized.decompose(matrix, Roughness.new(2, false, 7), KernelMagnitude.zero())
   expect math.sum(weights(modes, 1.0, each(0..7), 7)).is_near(1.0, 1e-13)
 }
