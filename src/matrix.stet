@@ -41,7 +41,7 @@ pub fn Matrix.new(take rows: List<List<F64>>) -> Matrix fails Problem {
 pub fn Matrix.height(self) -> Size { @rows.size }
 
 // Counts the rows that aren't all zeros, whose measurements can't be masked.
-pub fn Matrix.weighted_height(self) -> Size { @is_blank.count(is_blank => not is_blank) }
+pub fn Matrix.nonblank_row_count(self) -> Size { @is_blank.count(is_blank => not is_blank) }
 
 // Returns the rows over a power of two that brings the largest entry near 1, and its exponent.
 // That's exact, and keeps their squares in range.

@@ -62,7 +62,7 @@ pub fn decompose(matrix: Matrix) -> List<Mode> {
   var form = bidiagonal.reduce(columns, long_side)
   diagonalize(edit form)
 
-  cutoff = rounding_error(vector.peak(form.diagonal), matrix.weighted_height(), matrix.width)
+  cutoff = rounding_error(vector.peak(form.diagonal), matrix.nonblank_row_count(), matrix.width)
   modes = List.filled_by(form.diagonal.size, i => {
     value = form.diagonal[i]
     left = form.left[i].map(x => if value < 0.0 { -x } else { x })
@@ -84,7 +84,7 @@ pub fn rounding_error(largest: F64, height: Size, width: Size) -> F64 {
 // measurements aren't masked. Only dark readings raise the cutoff that `decompose` applied.
 pub fn rank(matrix: Matrix, modes: [Mode], unmasked_count: Size) -> Size {
   strongest = modes.first() else return 0
-  cutoff = if unmasked_count > matrix.weighted_height() {
+  cutoff = if unmasked_count > matrix.nonblank_row_count() {
     rounding_error(strongest.singular_value, unmasked_count, matrix.width)
   } else {
     0.0
