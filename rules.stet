@@ -141,10 +141,10 @@ spec fn is_finite(found: Recovery) -> Bool {
 }
 
 // What holds of a recovery however its damping was chosen.
-spec fn Instrument.is_sound(self, found: Recovery) -> Bool {
+spec fn Instrument.is_sound(self, found: Recovery, measurements: [F64]) -> Bool {
   was_tried(found)
     and is_finite(found)
-    and components.lists_each_once(found.components, @modes, found.damping)
+    and components.lists_each_once(found.components, @modes_for(measurements), found.damping)
     and found.signal.size == @matrix.width
     and found.bands.size == @matrix.width
     and found.blur.size == @matrix.width
@@ -162,10 +162,19 @@ spec fn Instrument.has_baselines_for(self, penalty: Penalty, wraps: Bool) -> Boo
   }
 }
 
+spec fn Instrument.modes_for(self, measurements: [F64]) -> Truncated {
+  @truncated(@matrix.unmasked(measurements).size)
+}
+
+spec fn Instrument.damped_signal(self, measurements: [F64], damping: F64) -> List<F64> {
+  inversion.signal(@modes_for(measurements), measurements, damping, @signal_size())
+}
+
 spec fn Instrument.signal_for(self, measurements: [F64], damping: F64, floor: F64?) -> List<F64> {
   raise_all(@damped_signal(measurements, damping), floor)
 }
 
 spec fn Instrument.validation_for(self, measurements: [F64], damping: F64) -> Validation? {
-  Evidence.new(@matrix, @modes, measurements).validate(damping)
+  count = @matrix.unmasked(measurements).size
+  Evidence.new(@modes_for(measurements), measurements, count).validate(damping)
 }

@@ -16,6 +16,7 @@ import ./src/problem { check_damping, check_floor, check_no_overflow, check_nois
 import ./src/quality
 import ./src/roughness { Roughness }
 import ./src/svd { Mode }
+import ./src/truncation { Truncated }
 import ./src/validation { Evidence }
 
 pub type Problem = problem.Problem
@@ -234,13 +235,12 @@ pub fn Instrument.recover(
     tries_exactly(trials, ladder(strongest)) and trials[trials.size - 1].damping == 0.0
   }
 
-  spec used = @without_faint_modes(measurements) else self
-  claim if succeeds { used.is_sound(result.best_effort()) }
+  claim if succeeds { @is_sound(result.best_effort(), measurements) }
 
   claim if succeeds and floor is some(lowest) { is_never_below(result.best_effort(), lowest) }
   claim if succeeds {
     found = result.best_effort()
-    follows_floor(found, used.damped_signal(measurements, found.damping), floor)
+    follows_floor(found, @damped_signal(measurements, found.damping), floor)
   }
 
   claim if succeeds {
@@ -257,21 +257,21 @@ pub fn Instrument.recover(
   claim if succeeds {
     every trial in result.best_effort().trials {
       trial.residual
-        == @matrix.residual(used.signal_for(measurements, trial.damping, floor), measurements)
+        == @matrix.residual(@signal_for(measurements, trial.damping, floor), measurements)
     }
   }
 
   claim if succeeds {
     identical(
       result.best_effort().signal,
-      used.signal_for(measurements, result.best_effort().damping, floor),
+      @signal_for(measurements, result.best_effort().damping, floor),
     )
   }
 
   // Each score is that of its own damping.
   claim if succeeds {
     every trial in result.best_effort().trials {
-      identical(trial.validation, used.validation_for(measurements, trial.damping))
+      identical(trial.validation, @validation_for(measurements, trial.damping))
     }
   }
 
@@ -279,16 +279,16 @@ pub fn Instrument.recover(
   // tried.
   claim if succeeds {
     found = result.best_effort()
-    identical(found.blur, quality.blur(used.modes, found.damping, @signal_size()))
+    identical(found.blur, quality.blur(@modes_for(measurements), found.damping, @signal_size()))
       and identical(
         found.bands,
-        quality.bands(used.modes, found.damping, found.noise, found.signal, floor),
+        quality.bands(@modes_for(measurements), found.damping, found.noise, found.signal, floor),
       )
   }
 
   claim if succeeds {
     every i, component in result.best_effort().components {
-      identical(component.amplitude, inversion.amplitudes(used.modes, measurements)[i])
+      identical(component.amplitude, inversion.amplitudes(@modes, measurements)[i])
     }
   }
 
@@ -296,9 +296,11 @@ pub fn Instrument.recover(
   if noise is some(level) { check_noise(level) }
   candidates = @candidates(dampings)
   if floor is some(lowest) { check_floor(lowest) }
-  match @without_faint_modes(measurements) {
-    some(coarser) => coarser.choose(measurements, noise, candidates, floor)
-    none => @choose(measurements, noise, candidates, floor)
+
+  trials = @try_dampings(measurements, candidates, floor)
+  match noise {
+    some(level) => @choose_by_residual(measurements, trials, level, floor)
+    none => @choose_by_validation(measurements, trials, floor)
   }
 }
 
@@ -307,41 +309,21 @@ pub fn Instrument.recover(
 pub fn Instrument.blur_weights(self, point: Int, damping: F64) -> List<F64> fails Problem {
   claim succeeds == (0 <= point < @matrix.width and damping.is_finite() and damping >= 0.0)
   claim if succeeds {
-    identical(result, quality.weights(@clear_modes(), damping, point, @signal_size()))
+    identical(
+      result,
+      quality.weights(@truncated(@measurement_count()), damping, point, @signal_size()),
+    )
   }
 
   if not (0 <= point < @signal_size()) { fail :no_such_point(point) }
   check_damping(damping)
-  quality.weights(@clear_modes(), damping, point, @signal_size())
+
+  // Without the measurements, none is known to be masked.
+  quality.weights(@truncated(@measurement_count()), damping, point, @signal_size())
 }
 
-// Returns the modes that are clear of rounding error even if no measurement is masked.
-fn Instrument.clear_modes(self) -> [Mode] { @modes[..@rank(@measurement_count())] }
-
-// The baselines were found to be clear of rounding error when the instrument was made.
-fn Instrument.rank(self, unmasked_count: Size) -> Size {
-  @baseline_count + svd.rank(@matrix, @modes[@baseline_count..], unmasked_count)
-}
-
-// Dark readings raise the cutoff for a singular value, and only the measurements tell them from
-// masked ones. If that loses a mode, which is rare, this returns a copy in which it's 0.
-fn Instrument.without_faint_modes(self, measurements: [F64]) -> Instrument? {
-  claim if result is some(coarser) {
-    identical(coarser.matrix, @matrix)
-      and coarser.baseline_count == @baseline_count
-      and every i, mode in coarser.modes {
-        identical(mode, @modes[i]) or identical(mode, Mode { ..@modes[i], singular_value: 0.0 })
-      }
-  }
-
-  rank = @rank(@matrix.unmasked(measurements).size)
-  if @modes[rank..].all(mode => mode.singular_value == 0.0) { return none }
-
-  modes = List.filled_by(@modes.size, i => {
-    if i < rank { @modes[i] } else { Mode { ..@modes[i], singular_value: 0.0 } }
-  })
-
-  Instrument { matrix: @matrix, modes, baseline_count: @baseline_count }
+fn Instrument.truncated(self, unmasked_count: Size) -> Truncated {
+  Truncated.new(@matrix, @modes, @baseline_count, unmasked_count)
 }
 
 fn Instrument.candidates(self, dampings: [F64]?) -> List<F64> fails Problem {
@@ -366,11 +348,6 @@ fn Instrument.baseline_residual(self, measurements: [F64]) -> F64 {
   validation.baseline_residual(@matrix, @modes[..@baseline_count], measurements)
 }
 
-// Returns the signal before any point is raised to a floor.
-fn Instrument.damped_signal(self, measurements: [F64], damping: F64) -> List<F64> {
-  inversion.signal(@modes, inversion.amplitudes(@modes, measurements), damping, @signal_size())
-}
-
 fn Instrument.try_dampings(self, measurements: [F64], dampings: [F64], floor: F64?) -> List<Trial>
     fails Problem {
   proved require every damping in dampings { damping.is_finite() }
@@ -393,11 +370,12 @@ fn Instrument.try_dampings(self, measurements: [F64], dampings: [F64], floor: F6
     }
   }
 
-  evidence = Evidence.new(@matrix, @modes, measurements)
   unmasked = @matrix.unmasked(measurements)
+  modes = @truncated(unmasked.size)
+  evidence = Evidence.new(modes, measurements, unmasked.size)
   var trials = List<Trial>()
   for damping in dampings {
-    damped = @damped_signal(measurements, damping)
+    damped = inversion.signal(modes, measurements, damping, @signal_size())
 
     // An infinite point shows in the residual, unless it's raised first.
     if floor is not none { check_no_overflow(damped) }
@@ -413,22 +391,6 @@ fn Instrument.try_dampings(self, measurements: [F64], dampings: [F64], floor: F6
   }
 
   trials
-}
-
-fn Instrument.choose(
-  self,
-  measurements: [F64],
-  noise: F64?,
-  dampings: [F64],
-  floor: F64?,
-) -> Outcome fails Problem {
-  proved require dampings.size >= 1 and every damping in dampings { damping.is_finite() }
-
-  trials = @try_dampings(measurements, dampings, floor)
-  match noise {
-    some(level) => @choose_by_residual(measurements, trials, level, floor)
-    none => @choose_by_validation(measurements, trials, floor)
-  }
 }
 
 fn Instrument.choose_by_residual(
@@ -491,17 +453,18 @@ fn Instrument.recovery(
   }
 
   Trial { damping, residual, .. } = trials[chosen]
+  modes = @truncated(@matrix.unmasked(measurements).size)
   amplitudes = inversion.amplitudes(@modes, measurements)
-  damped = @damped_signal(measurements, damping)
+  damped = inversion.signal(modes, measurements, damping, @signal_size())
   check_no_overflow(amplitudes)
   check_no_overflow(damped)
   raised = points_below(damped, floor)
   signal = raise_all(damped, floor)
   Recovery {
     signal,
-    bands: quality.bands(@modes, damping, noise, signal, floor),
-    blur: quality.blur(@modes, damping, @signal_size()),
-    components: components.list(@modes, amplitudes, damping),
+    bands: quality.bands(modes, damping, noise, signal, floor),
+    blur: quality.blur(modes, damping, @signal_size()),
+    components: components.list(modes, amplitudes, damping),
     damping,
     residual,
     noise,

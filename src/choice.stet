@@ -15,7 +15,7 @@ pub data Trial {
 
 // Returns the noise level that would leave this trial's residual, which is more than the residual
 // because a fit absorbs part of the noise. At least one measurement's worth is taken to be left, or
-// a fit that's all but exact would count the signal's faintest component as noise.
+// a fit that's all but exact would count the signal's weakest component as noise.
 pub fn noise_behind(trial: Trial, unmasked_count: Size) -> F64 {
   claim if is_finite(trial) { result.is_finite() and result >= trial.residual }
 

@@ -1,7 +1,7 @@
 // The account of what a damping does to each singular component.
 
 import ./damping { share }
-import ./svd { Mode }
+import ./truncation { Truncated }
 
 // A component is kept if at least 99% of it comes through, and dropped if at most 1% does.
 pub type Fate = kept | damped | dropped
@@ -27,14 +27,17 @@ fn fate_of(share: F64) -> Fate {
   if share >= 0.99 { :kept } else if share <= 0.01 { :dropped } else { :damped }
 }
 
-pub spec fn lists_each_once(components: [Component], modes: [Mode], damping: F64) -> Bool {
-  components.size == modes.size and every i, component in components {
+pub spec fn lists_each_once(components: [Component], modes: Truncated, damping: F64) -> Bool {
+  components.size == modes.all.size and every i, component in components {
     component.index == i
-      and identical(component.singular_value, modes[i].singular_value)
-      and component.is_baseline == modes[i].is_baseline
+      and identical(
+        component.singular_value,
+        if i < modes.rank { modes.all[i].singular_value } else { 0.0 },
+      )
+      and component.is_baseline == modes.all[i].is_baseline
       and identical(
         component.share,
-        if component.is_baseline { 1.0 } else { share(modes[i].singular_value, damping) },
+        if component.is_baseline { 1.0 } else { share(component.singular_value, damping) },
       )
       and (component.fate == :kept) == (component.share >= 0.99)
       and (component.fate == :dropped) == (component.share <= 0.01)
@@ -42,21 +45,26 @@ pub spec fn lists_each_once(components: [Component], modes: [Mode], damping: F64
   }
 }
 
-pub fn list(modes: [Mode], amplitudes: [F64], damping: F64) -> List<Component> {
-  require amplitudes.size == modes.size
-  proved require every mode in modes {
+pub fn list(modes: Truncated, amplitudes: [F64], damping: F64) -> List<Component> {
+  require amplitudes.size == modes.all.size
+  proved require every mode in modes.all {
     if mode.is_baseline { mode.singular_value != 0.0 }
   }
 
   claim lists_each_once(result, modes, damping)
   claim every i, component in result { identical(component.amplitude, amplitudes[i]) }
 
-  List.filled_by(modes.size, index => {
-    mode = modes[index]
-    passed = mode.share(damping)
+  List.filled_by(modes.all.size, index => {
+    mode = modes.all[index]
+    (singular_value, passed) = if index < modes.rank {
+      (mode.singular_value, mode.share(damping))
+    } else {
+      (0.0, 0.0)
+    }
+
     Component {
       index,
-      singular_value: mode.singular_value,
+      singular_value,
       amplitude: amplitudes[index],
       share: passed,
       fate: fate_of(passed),

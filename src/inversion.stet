@@ -2,6 +2,7 @@
 
 import math
 import ./svd { Mode }
+import ./truncation { Truncated }
 import ./vector
 
 // Returns how much of each mode's response is in the measurements.
@@ -11,7 +12,7 @@ pub fn amplitudes(modes: [Mode], measurements: [F64]) -> List<F64> {
 
 // Returns how much of a mode's pattern goes into the signal, for this much of its response.
 pub fn undo(mode: Mode, amplitude: F64, damping: F64) -> F64 {
-  if mode.singular_value == 0.0 { return 0.0 }
+  require mode.singular_value != 0.0
 
   // This is the stretch times share * amplitude / s, or s * amplitude / (s² + damping²). The
   // exponents are kept apart, since the steps can underflow or overflow where the result doesn't.
@@ -25,14 +26,14 @@ pub fn undo(mode: Mode, amplitude: F64, damping: F64) -> F64 {
   fraction.ldexp(value_exponent + amount_exponent - 2 * scale_exponent)
 }
 
-pub fn signal(modes: [Mode], amplitudes: [F64], damping: F64, size: Size) -> List<F64> {
-  require amplitudes.size == modes.size
-
+// Returns the signal before any point is raised to a floor.
+pub fn signal(modes: Truncated, measurements: [F64], damping: F64, size: Size) -> List<F64> {
   claim result.size == size
 
   var sum = List.filled(size, 0.0)
-  for i, mode in modes {
-    vector.add_scaled(edit sum, undo(mode, amplitudes[i], damping), mode.pattern)
+  for i, amplitude in amplitudes(modes.clear(), measurements) {
+    mode = modes.all[i]
+    vector.add_scaled(edit sum, undo(mode, amplitude, damping), mode.pattern)
   }
 
   sum

@@ -5,7 +5,7 @@ import math
 import ./floor { raise }
 import ./inversion { undo }
 import ./problem { Problem }
-import ./svd { Mode }
+import ./truncation { Truncated }
 import ./vector
 
 // How far noise moves a recovered point. It doesn't cover the blur that's left, so the true value
@@ -53,7 +53,7 @@ pub spec fn is_possible(blur: Blur, size: Size) -> Bool {
 
 const deviations_for_95_percent = 1.96
 
-pub fn bands(modes: [Mode], damping: F64, noise: F64, signal: [F64], floor: F64?) -> List<Band>
+pub fn bands(modes: Truncated, damping: F64, noise: F64, signal: [F64], floor: F64?) -> List<Band>
     fails Problem {
   claim succeeds or fails :overflow
   claim if succeeds {
@@ -65,10 +65,11 @@ pub fn bands(modes: [Mode], damping: F64, noise: F64, signal: [F64], floor: F64?
   }
 
   // The noise in different modes is uncorrelated, so its variances add.
-  by_mode = modes.map(mode => undo(mode, noise, damping))
+  var by_mode = modes.clear().map(mode => undo(mode, noise, damping))
+  by_mode.grow_to(modes.all.size, 0.0)
   var bands = List<Band>()
   for point, value in signal {
-    parts = List.filled_by(modes.size, i => by_mode[i] * modes[i].pattern[point])
+    parts = List.filled_by(modes.all.size, i => by_mode[i] * modes.all[i].pattern[point])
     deviation = vector.length(parts)
     reach = deviations_for_95_percent * deviation
     band = Band { deviation, low: raise(value - reach, floor), high: value + reach }
@@ -81,9 +82,9 @@ pub fn bands(modes: [Mode], damping: F64, noise: F64, signal: [F64], floor: F64?
 
 // Returns the weight of each true point in one recovered point, which is a row of the resolution
 // matrix.
-pub fn weights(modes: [Mode], damping: F64, point: Size, size: Size) -> List<F64> {
+pub fn weights(modes: Truncated, damping: F64, point: Size, size: Size) -> List<F64> {
   var sum = List.filled(size, 0.0)
-  for mode in modes {
+  for mode in modes.clear() {
     factor = mode.share(damping) * mode.pattern[point]
     match mode.probe {
       some(probe) => vector.add_scaled(edit sum, factor, probe.weights)
@@ -94,13 +95,13 @@ pub fn weights(modes: [Mode], damping: F64, point: Size, size: Size) -> List<F64
   sum
 }
 
-pub fn blur(modes: [Mode], damping: F64, size: Size) -> List<Blur> {
+pub fn blur(modes: Truncated, damping: F64, size: Size) -> List<Blur> {
   claim result.size == size and every point in result { is_possible(point, size) }
-  claim if not modes[0].is_baseline {
+  claim if not modes.all[0].is_baseline {
     every point in result { 0.0 <= point.own_share <= 1.0 }
   }
 
-  if modes[0].is_baseline {
+  if modes.all[0].is_baseline {
     List.filled_by(size, point => oblique_blur(modes, damping, point, size))
   } else {
     orthonormal_blur(modes, damping, size)
@@ -108,9 +109,9 @@ pub fn blur(modes: [Mode], damping: F64, size: Size) -> List<Blur> {
 }
 
 // If size is damped, the patterns are orthonormal, so this needn't work out every point's weights.
-fn orthonormal_blur(modes: [Mode], damping: F64, size: Size) -> List<Blur> {
+fn orthonormal_blur(modes: Truncated, damping: F64, size: Size) -> List<Blur> {
   var own_shares = List.filled(size, 0.0), squared_weights = List.filled(size, 0.0)
-  for mode in modes {
+  for mode in modes.clear() {
     passed = mode.share(damping)
     squares = mode.pattern.map(x => x * x)
     vector.add_scaled(edit own_shares, passed, squares)
@@ -132,9 +133,9 @@ fn at_most_one(own_share: F64) -> F64 {
 
 // The weights are as long in the probes' frame, where there's one for each mode and not for each
 // point. That keeps a long signal with few measurements quick.
-fn oblique_blur(modes: [Mode], damping: F64, point: Size, size: Size) -> Blur {
-  var own_share = 0.0, sum = List.filled(modes.size, 0.0)
-  for mode in modes {
+fn oblique_blur(modes: Truncated, damping: F64, point: Size, size: Size) -> Blur {
+  var own_share = 0.0, sum = List.filled(modes.all.size, 0.0)
+  for mode in modes.clear() {
     probe = mode.probe else panic("beside a baseline, every mode has a probe")
     factor = mode.share(damping) * mode.pattern[point]
     own_share += factor * probe.weights[point]

@@ -12,10 +12,11 @@ test "beside a baseline, a point's weights add up to 1 and give its blur, at any
 ) {
   matrix = Matrix.new(sample_rows(texture, height, size, seed))
   roughness = Roughness.new(each(1, 2), each(false, true), size)
-  modes = generalized.decompose(matrix, roughness, KernelMagnitude.zero()) catch :unseen_baseline {
+  all = generalized.decompose(matrix, roughness, KernelMagnitude.zero()) catch :unseen_baseline {
     return
   }
 
+  modes = Truncated.new(matrix, all, roughness.baseline_count(), matrix.nonblank_row_count())
   for damping in [1e300, 1.0, 1e-8, 0.0] {
     for point, found in blur(modes, damping, size) {
       mixed = weights(modes, damping, point, size)
@@ -31,6 +32,7 @@ test "beside a baseline, a point's weights add up to 1 and give its blur, at any
 
 test "weights add up to 1 even if a baseline is barely seen" {
   matrix = Matrix.new(sample_rows(:graded, 2, 7, 384))
-  modes = generalized.decompose(matrix, Roughness.new(2, false, 7), KernelMagnitude.zero())
+  all = generalized.decompose(matrix, Roughness.new(2, false, 7), KernelMagnitude.zero())
+  modes = Truncated.new(matrix, all, 2, matrix.height())
   expect math.sum(weights(modes, 1.0, each(0..7), 7)).is_near(1.0, 1e-13)
 }

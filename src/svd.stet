@@ -48,7 +48,7 @@ pub spec fn is_in_order(modes: [Mode], count: Int) -> Bool {
 // Returns as many modes as the matrix has rows or columns, whichever is fewer, with the largest
 // singular value first. One that can't be told from rounding error is returned as exactly 0, and
 // one that's too large for a float as infinity. Rows of zeros may turn out to be masked, so they
-// don't count toward that error here, and `rank` allows for those that aren't.
+// don't count toward that error here, and truncation.stet allows for those that aren't.
 pub fn decompose(matrix: Matrix) -> List<Mode> {
   claim result.size == min(matrix.height(), matrix.width)
   claim if every mode in result { mode.singular_value.is_finite() } { is_strongest_first(result) }
@@ -78,19 +78,6 @@ pub fn decompose(matrix: Matrix) -> List<Mode> {
 
 pub fn rounding_error(largest: F64, height: Size, width: Size) -> F64 {
   F64.epsilon() * F64(max(height, width)) * largest.abs()
-}
-
-// Returns how many of the matrix's modes can be told from rounding error, if this many of its
-// measurements aren't masked. Only dark readings raise the cutoff that `decompose` applied.
-pub fn rank(matrix: Matrix, modes: [Mode], unmasked_count: Size) -> Size {
-  strongest = modes.first() else return 0
-  cutoff = if unmasked_count > matrix.nonblank_row_count() {
-    rounding_error(strongest.singular_value, unmasked_count, matrix.width)
-  } else {
-    0.0
-  }
-
-  modes.find_where(mode => mode.singular_value <= cutoff) else modes.size
 }
 
 pub fn strongest_first(take modes: List<Mode>) -> List<Mode> {

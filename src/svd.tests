@@ -1,5 +1,6 @@
 import math
 import ./helpers { Side, Texture, are_orthonormal, sample_rows }
+import ./truncation { Truncated }
 
 // Together, these properties define the decomposition.
 fn check_decomposition(rows: List<List<F64>>) {
@@ -79,15 +80,16 @@ test "a singular value is 0 up to the cutoff, and kept just above it" {
   largest = each(1.0, -3.0, (1.0).ldexp(500), (1.0).ldexp(-500))
   cutoff = (1.0).ldexp(-52) * largest.abs() * F64(max(height, width))
   above = cutoff.nextafter(F64.infinity())
-  (faint, expected) = each((cutoff, 0.0), (-cutoff, 0.0), (above, above), (-above, above))
+  (weak, expected) = each((cutoff, 0.0), (-cutoff, 0.0), (above, above), (-above, above))
 
   // A diagonal matrix is decomposed with no rounding.
   var rows = List.filled(height, List.filled(width, 0.0))
-  (rows[0][0], rows[1][1]) = each((largest, faint), (faint, largest))
+  (rows[0][0], rows[1][1]) = each((largest, weak), (weak, largest))
   matrix = Matrix.new(rows)
   modes = decompose(matrix)
   expect modes[0].singular_value == largest.abs()
-  expect (if rank(matrix, modes, height) == 2 { modes[1].singular_value } else { 0.0 }) == expected
+  rank = Truncated.new(matrix, modes, 0, height).rank
+  expect (if rank == 2 { modes[1].singular_value } else { 0.0 }) == expected
 }
 
 test "a rotation made from subnormal numbers doesn't stretch" {

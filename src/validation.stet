@@ -6,6 +6,7 @@ import ./damping { withheld }
 import ./inversion
 import ./matrix { Matrix }
 import ./svd { Mode }
+import ./truncation { Truncated }
 import ./vector
 
 pub data Validation {
@@ -31,11 +32,10 @@ pub type Evidence {
   directions: Size,
 } where amplitudes.size == singular_values.size and singular_values.size <= directions
 
-pub fn Evidence.new(matrix: Matrix, modes: [Mode], measurements: [F64]) -> Evidence {
-  count = matrix.unmasked(measurements).size
-
+// `count` is how many of the measurements aren't masked.
+pub fn Evidence.new(modes: Truncated, measurements: [F64], count: Size) -> Evidence {
   // A masked measurement adds no mode, so any past the count could only be rounding error.
-  passed = modes[..min(modes.count(mode => mode.singular_value > 0.0), count)]
+  passed = modes.clear().first_items(count)
   amplitudes = inversion.amplitudes(passed, measurements)
   var rest = copy measurements
   for i, mode in passed { vector.add_scaled(edit rest, -amplitudes[i], mode.response) }
@@ -76,7 +76,7 @@ pub fn baseline_residual(matrix: Matrix, baselines: [Mode], measurements: [F64])
 
 // If every direction in the measurements is fitted, dampings below this one all have the same
 // score. Working it out for them would go wrong where some directions underflow and others don't.
-fn Evidence.faintest_damping(self) -> F64 {
+fn Evidence.weakest_damping(self) -> F64 {
   if @singular_values.size < @directions { 0.0 } else { 1e-20 * @singular_values[@directions - 1] }
 }
 
@@ -85,7 +85,7 @@ pub fn Evidence.validate(self, damping: F64) -> Validation? {
   if @directions == 0 { return none }
 
   // This is how much of each direction in the measurements is left in the residual.
-  felt = if damping == 0.0 { 0.0 } else { max(damping, @faintest_damping()) }
+  felt = if damping == 0.0 { 0.0 } else { max(damping, @weakest_damping()) }
   var left = @singular_values.map(value => withheld(value, felt))
   left.grow_to(@directions, 1.0)
   most = vector.peak(left)

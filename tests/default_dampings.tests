@@ -21,11 +21,11 @@ test "measurements that are within the noise of zero drop every component" {
 }
 
 test "a fit that only the plain inverse reaches is found" {
-  // The weakest damping above 0 still holds back a hundredth of the faint component.
-  faint = (1.0).ldexp(-50)
-  instrument = Instrument.from_matrix([[1.0, 0.0], [0.0, faint]])
+  // The weakest damping above 0 still holds back a hundredth of the weak component.
+  weak = (1.0).ldexp(-50)
+  instrument = Instrument.from_matrix([[1.0, 0.0], [0.0, weak]])
   :recovered(found) = instrument.recover([1.0, 1.0], 1e-6) else panic("wrong outcome")
-  expect found.damping == 0.0 and found.signal == [1.0, 1.0 / faint]
+  expect found.damping == 0.0 and found.signal == [1.0, 1.0 / weak]
 }
 
 test "dampings that no float can hold are left out" {

@@ -65,7 +65,7 @@ test "masked measurements change no score, and no verdict" (
   check_blanks_change_nothing(rows, [4.0, 0.5, 0.01], blanks, seed)
 }
 
-// These dampings weigh the faintest components most, so those have to be well clear of rounding.
+// These dampings weigh the weakest components most, so those have to be well clear of rounding.
 test "masked measurements change nothing under weak damping either" (
   height: Side,
   width: Side,
@@ -271,7 +271,7 @@ test "with every measurement masked, zeros are within any noise level" {
     and found.residual == 0.0
 }
 
-test "masking doesn't hide a faint component" {
+test "masking doesn't hide a weak component" {
   rows: List<List<F64>> = [[1.0, 0.0], [0.0, 1e-14]]
   (masked_rows, measurements) = with_blanks(rows, [1.0, 1.0], each(0, 100), 1)
   expect Instrument.from_matrix(masked_rows).recover(measurements, 0.1) is :recovered(found)
@@ -308,22 +308,22 @@ test "the cutoff for a singular value counts dark readings, and not masked ones"
   // A diagonal matrix is decomposed with no rounding.
   cutoff = (1.0).ldexp(-52) * F64(max(width + 1, 2 + dark))
   is_seen = each(false, true)
-  faint = if is_seen { cutoff.nextafter(1.0) } else { cutoff }
+  weak = if is_seen { cutoff.nextafter(1.0) } else { cutoff }
   var rows = List.filled(2 + dark + blanks, List.filled(width + 1, 0.0))
-  (rows[0][0], rows[1][1]) = (1.0, faint)
+  (rows[0][0], rows[1][1]) = (1.0, weak)
   measurements = [1.0, 1.0] + model.noise(dark, seed) + List.filled(blanks, 0.0)
   instrument = Instrument.from_matrix(rows)
 
   noise = each(some(0.0), some(9.0), none)
   found = instrument.recover(measurements, noise, [1e-30]).best_effort()
-  expect found.components[1].singular_value == if is_seen { faint } else { 0.0 }
+  expect found.components[1].singular_value == if is_seen { weak } else { 0.0 }
   expect (found.components[1].fate == :kept) == is_seen
-  expect agrees(found.signal[1] * faint, if is_seen { 1.0 } else { 0.0 })
-  expect agrees(found.bands[1].deviation * faint, if is_seen { found.noise } else { 0.0 })
+  expect agrees(found.signal[1] * weak, if is_seen { 1.0 } else { 0.0 })
+  expect agrees(found.bands[1].deviation * weak, if is_seen { found.noise } else { 0.0 })
   expect agrees(found.blur[1].own_share, if is_seen { 1.0 } else { 0.0 })
 
   // This call has no measurements, so none is masked.
-  is_weighed = faint > (1.0).ldexp(-52) * F64(max(width + 1, rows.size))
+  is_weighed = weak > (1.0).ldexp(-52) * F64(max(width + 1, rows.size))
   expect instrument.blur_weights(1, 0.0)[1] == if is_weighed { 1.0 } else { 0.0 }
 }
 

@@ -34,10 +34,10 @@ test "a point that's drowned by another is as wide as the signal" {
   expect undamped_blur([[1.0, 0.01, 0.0]])[1].width is none
 }
 
-test "a faint point has a width, until its own share times that width is 0.01" {
+test "a point that's outweighed has a width, until its own share times that width is 0.01" {
   // The second point's own share is about the square of its weight.
-  faint = undamped_blur([[1.0, 0.071]])[1]
-  expect faint.own_share < 0.0051 and faint.width == 2.0
+  outweighed = undamped_blur([[1.0, 0.071]])[1]
+  expect outweighed.own_share < 0.0051 and outweighed.width == 2.0
   expect undamped_blur([[1.0, each(0.07, 1e-3, 1e-4, 1e-6, 1.6e-8, 1.4e-8)]])[1].width is none
 }
 
