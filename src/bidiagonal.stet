@@ -3,8 +3,10 @@
 
 import ./reflection { Reflection, onto_first_axis }
 
-// The matrix is the sum of diagonal[i] * left[i] * right[i]' and above[i] * left[i] * right[i +
-// 1]', where ' is the transpose. The left vectors are orthonormal, and so are the right ones.
+// The matrix is the sum of these two terms for each i, where ' is the transpose:
+//   diagonal[i] * left[i] * right[i]'
+//   above[i] * left[i] * right[i + 1]'
+// The left vectors are orthonormal, and so are the right ones.
 pub data Bidiagonal {
   diagonal: List<F64>,
   above: List<F64>,

@@ -150,12 +150,15 @@ fn sum_up(own_share: F64, squared_weights: F64, size: Size) -> Blur {
 
   claim is_possible(result, size)
 
-  if own_share <= F64.epsilon() { return Blur { own_share, width: none } }
+  // No width could make up for so small an own share, whose square may be too small to divide by.
+  if not is_seen(own_share, F64(size)) { return Blur { own_share, width: none } }
 
   // Rounding can take the ratio just below 1, and it passes the signal's size when other points
   // outweigh this one.
   width = (squared_weights / (own_share * own_share)).clamp(1.0, F64(size))
-
-  // The ratio stays the same as all the weights shrink, so a point that's dropped would look sharp.
-  Blur { own_share, width: if own_share * width > 0.01 { width } else { none } }
+  Blur { own_share, width: if is_seen(own_share, width) { width } else { none } }
 }
+
+// A width stays the same as all the weights shrink, so by that alone a dropped point would look
+// sharp.
+fn is_seen(own_share: F64, width: F64) -> Bool { own_share * width > 0.01 }

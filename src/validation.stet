@@ -56,10 +56,7 @@ pub fn Evidence.new(modes: Truncated, measurements: [F64], count: Size) -> Evide
 // Returns the root mean square by which the closest sum of these baselines misses the measurements
 // that aren't masked. With no baselines, that sum is all zeros.
 pub fn baseline_residual(matrix: Matrix, baselines: [Mode], measurements: [F64]) -> F64 {
-  claim if baselines.size == 0 { identical(result, matrix.error_of_zeros(measurements)) }
-
-  error_of_zeros = matrix.error_of_zeros(measurements)
-  if baselines.is_empty() { return error_of_zeros }
+  claim if baselines.size == 0 { identical(result, matrix.residual_of_zeros(measurements)) }
 
   // The second pass takes out the baseline that rounding left behind in the first.
   var rest = copy measurements
@@ -71,7 +68,17 @@ pub fn baseline_residual(matrix: Matrix, baselines: [Mode], measurements: [F64])
 
   // A bare baseline has to be undecided, as zeros are, and a score can beat its rounding error.
   residual = vector.root_mean_square(matrix.unmasked(measurements).map(at => rest[at]))
-  if residual <= 16.0 * F64.epsilon() * error_of_zeros { 0.0 } else { residual }
+  if is_rounding_error(residual, matrix.residual_of_zeros(measurements)) { 0.0 } else { residual }
+}
+
+// Measuring a bare baseline and fitting it leave about one rounding error of the measurements, and
+// seldom over five. This allows three times that.
+const baseline_roundings = 16.0
+
+// Says whether a fit took something out of the measurements, and left only their rounding error.
+fn is_rounding_error(residual: F64, residual_of_zeros: F64) -> Bool {
+  residual < residual_of_zeros
+    and residual <= baseline_roundings * F64.epsilon() * residual_of_zeros
 }
 
 // If every direction in the measurements is fitted, dampings below this one all have the same
