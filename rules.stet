@@ -1,4 +1,4 @@
-// The terms in which `recover` states its claims. None of this is compiled.
+// The terms in which `recover` states its claims, in the same order. None of this is compiled.
 
 part of unblur
 
@@ -25,29 +25,72 @@ spec fn is_first_closest(found: Recovery, count: Size) -> Bool {
   }
 }
 
-// No score is better than the chosen one, and none before it is as good. It's only a recovery if
-// that score beats the residual of the closest baseline, and so does a raised signal's residual.
+// The damping has the best score, and it's a recovery exactly if it beats the closest baseline.
 spec fn follows_validation(outcome: Outcome, baseline_residual: F64) -> Bool {
   match outcome {
-    :recovered(found) => has_best_score(found, baseline_residual, true)
-    :undecided(found) => has_best_score(found, baseline_residual, false)
+    :recovered(found) => has_best_score(found) and beats_baseline(found, baseline_residual)
+    :undecided(found) => has_best_score(found) and not beats_baseline(found, baseline_residual)
     :unexplained(_) => false
   }
 }
 
-spec fn has_best_score(found: Recovery, baseline_residual: F64, beats_baseline: Bool) -> Bool {
+// No score is better than the chosen one, and none before it is as good. The bands assume its
+// noise.
+spec fn has_best_score(found: Recovery) -> Bool {
   any at, chosen in found.trials {
     chosen.damping == found.damping
       and chosen.validation is some(best)
       and identical(found.noise, best.noise)
-      and beats_baseline
-        == (best.score < baseline_residual
-          and (found.raised.size == 0 or found.residual < baseline_residual))
       and every i, trial in found.trials {
         if trial.validation is some(other) {
           if i < at { best.score < other.score } else { best.score <= other.score }
         }
       }
+  }
+}
+
+// Some score is below the baseline's residual. So is a raised signal's own residual, so that a
+// floor can't pass off a signal that fits no better than a bare baseline would.
+spec fn beats_baseline(found: Recovery, baseline_residual: F64) -> Bool {
+  (any trial in found.trials {
+    trial.validation is some(judged) and judged.score < baseline_residual
+  }) and (found.raised.size == 0 or found.residual < baseline_residual)
+}
+
+// With the default dampings, it never gives up before it has tried the plain inverse.
+spec fn Instrument.tries_as_asked(self, trials: [Trial], dampings: [F64]?) -> Bool {
+  strongest = @modes.get(@baseline_count)?.singular_value else 0.0
+  match dampings {
+    some(given) => tries_exactly(trials, given)
+    none => tries_exactly(trials, ladder(strongest)) and trials[trials.size - 1].damping == 0.0
+  }
+}
+
+spec fn tries_exactly(trials: [Trial], dampings: [F64]) -> Bool {
+  trials.size == dampings.size and every i in 0..trials.size { trials[i].damping == dampings[i] }
+}
+
+// Each residual and score is that of its own damping, and the signal is the one whose trial was
+// chosen.
+spec fn Instrument.has_true_trials(
+  self,
+  found: Recovery,
+  measurements: [F64],
+  floor: F64?,
+) -> Bool {
+  (every trial in found.trials {
+    trial.residual
+        == @matrix.residual(@signal_for(measurements, trial.damping, floor), measurements)
+      and identical(trial.validation, @validation_for(measurements, trial.damping))
+  })
+    and was_tried(found)
+    and identical(found.signal, @signal_for(measurements, found.damping, floor))
+    and found.residual == @matrix.residual(found.signal, measurements)
+}
+
+spec fn was_tried(found: Recovery) -> Bool {
+  any trial in found.trials {
+    trial.damping == found.damping and trial.residual == found.residual
   }
 }
 
@@ -72,14 +115,27 @@ spec fn follows_floor(found: Recovery, damped: [F64], floor: F64?) -> Bool {
     and every i in 1..found.raised.size { found.raised[i - 1] < found.raised[i] }
 }
 
-spec fn was_tried(found: Recovery) -> Bool {
-  any trial in found.trials {
-    trial.damping == found.damping and trial.residual == found.residual
-  }
+spec fn Instrument.has_true_components(self, found: Recovery, measurements: [F64]) -> Bool {
+  components.lists_each_once(found.components, @modes_for(measurements), found.damping)
+    and every i, component in found.components {
+      identical(component.amplitude, inversion.amplitudes(@modes, measurements)[i])
+    }
 }
 
-spec fn tries_exactly(trials: [Trial], dampings: [F64]) -> Bool {
-  trials.size == dampings.size and every i in 0..trials.size { trials[i].damping == dampings[i] }
+spec fn Instrument.has_a_band_around_each_point(self, found: Recovery, floor: F64?) -> Bool {
+  found.signal.size == @matrix.width
+    and found.bands.size == @matrix.width
+    and every point, band in found.bands { quality.surrounds(band, found.signal[point], floor) }
+}
+
+// Each point has a blur for the chosen damping. If size is damped, its own share is from 0 to 1.
+spec fn Instrument.has_true_blur(self, found: Recovery, measurements: [F64]) -> Bool {
+  found.blur.size == @matrix.width
+    and identical(found.blur, quality.blur(@modes_for(measurements), found.damping, @signal_size()))
+    and (every point in found.blur { quality.is_possible(point, @matrix.width) })
+    and if @baseline_count == 0 {
+      every point in found.blur { 0.0 <= point.own_share <= 1.0 }
+    }
 }
 
 spec fn Instrument.accepts(
@@ -137,20 +193,6 @@ spec fn is_finite(found: Recovery) -> Bool {
       component.singular_value.is_finite()
         and component.amplitude.is_finite()
         and 0.0 <= component.share <= 1.0
-    }
-}
-
-// What holds of a recovery however its damping was chosen.
-spec fn Instrument.is_sound(self, found: Recovery, measurements: [F64]) -> Bool {
-  was_tried(found)
-    and is_finite(found)
-    and components.lists_each_once(found.components, @modes_for(measurements), found.damping)
-    and found.signal.size == @matrix.width
-    and found.bands.size == @matrix.width
-    and found.blur.size == @matrix.width
-    and every point in found.blur { quality.is_possible(point, @matrix.width) }
-    and if @baseline_count == 0 {
-      every point in found.blur { 0.0 <= point.own_share <= 1.0 }
     }
 }
 

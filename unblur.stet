@@ -201,6 +201,39 @@ pub fn Instrument.recover(
   dampings: [F64]? = none,
   floor: F64? = none,
 ) -> Outcome fails Problem {
+  // Known and unknown noise (rules 1 and 2 in NOTES.md).
+  claim if succeeds and noise is some(level) {
+    follows_noise_level(result, level, @matrix.unmasked(measurements).size)
+  }
+
+  claim if succeeds and noise is none {
+    follows_validation(result, @baseline_residual(measurements))
+  }
+
+  // Those two judge by the trials, so the trials have to be the right ones, and tell the truth.
+  claim if succeeds { @tries_as_asked(result.best_effort().trials, dampings) }
+  claim if succeeds { @has_true_trials(result.best_effort(), measurements, floor) }
+
+  // The floor (rule 3).
+  claim if succeeds and floor is some(lowest) { is_never_below(result.best_effort(), lowest) }
+  claim if succeeds {
+    found = result.best_effort()
+    follows_floor(found, @damped_signal(measurements, found.damping), floor)
+  }
+
+  // Components (rule 4).
+  claim if succeeds { @has_true_components(result.best_effort(), measurements) }
+
+  // Bands and blur (rule 5).
+  claim if succeeds {
+    found = result.best_effort()
+    bands = quality.bands(@modes_for(measurements), found.damping, found.noise, found.signal, floor)
+    identical(found.bands, bands) and @has_a_band_around_each_point(found, floor)
+  }
+
+  claim if succeeds { @has_true_blur(result.best_effort(), measurements) }
+
+  // Bad input (rule 6).
   claim if @accepts(measurements, noise, dampings, floor) {
     succeeds or fails :overflow or (fails :noise_needed and noise is none)
   } else {
@@ -211,86 +244,7 @@ pub fn Instrument.recover(
     @is_true_reason(problem, measurements, noise, dampings, floor)
   }
 
-  claim if succeeds and noise is some(level) {
-    follows_noise_level(result, level, @matrix.unmasked(measurements).size)
-  }
-
-  claim if succeeds and noise is none {
-    follows_validation(result, @baseline_residual(measurements))
-  }
-
-  // A floor can't pass off a signal that fits no better than a bare baseline would.
-  claim if succeeds and noise is none and result is :recovered(found) and found.raised.size > 0 {
-    @matrix.residual(found.signal, measurements) < @baseline_residual(measurements)
-  }
-
-  claim if succeeds and dampings is some(given) {
-    tries_exactly(result.best_effort().trials, given)
-  }
-
-  // With the default dampings, it never gives up before it has tried the plain inverse.
-  claim if succeeds and dampings is none {
-    trials = result.best_effort().trials
-    strongest = @modes.get(@baseline_count)?.singular_value else 0.0
-    tries_exactly(trials, ladder(strongest)) and trials[trials.size - 1].damping == 0.0
-  }
-
-  claim if succeeds { @is_sound(result.best_effort(), measurements) }
-
-  claim if succeeds and floor is some(lowest) { is_never_below(result.best_effort(), lowest) }
-  claim if succeeds {
-    found = result.best_effort()
-    follows_floor(found, @damped_signal(measurements, found.damping), floor)
-  }
-
-  claim if succeeds {
-    every point, band in result.best_effort().bands {
-      quality.surrounds(band, result.best_effort().signal[point], floor)
-    }
-  }
-
-  // The residuals that the rules judge are really those of the signals.
-  claim if succeeds {
-    result.best_effort().residual == @matrix.residual(result.best_effort().signal, measurements)
-  }
-
-  claim if succeeds {
-    every trial in result.best_effort().trials {
-      trial.residual
-        == @matrix.residual(@signal_for(measurements, trial.damping, floor), measurements)
-    }
-  }
-
-  claim if succeeds {
-    identical(
-      result.best_effort().signal,
-      @signal_for(measurements, result.best_effort().damping, floor),
-    )
-  }
-
-  // Each score is that of its own damping.
-  claim if succeeds {
-    every trial in result.best_effort().trials {
-      identical(trial.validation, @validation_for(measurements, trial.damping))
-    }
-  }
-
-  // The bands, widths and amplitudes describe the signal that's returned, and no other that was
-  // tried.
-  claim if succeeds {
-    found = result.best_effort()
-    identical(found.blur, quality.blur(@modes_for(measurements), found.damping, @signal_size()))
-      and identical(
-        found.bands,
-        quality.bands(@modes_for(measurements), found.damping, found.noise, found.signal, floor),
-      )
-  }
-
-  claim if succeeds {
-    every i, component in result.best_effort().components {
-      identical(component.amplitude, inversion.amplitudes(@modes, measurements)[i])
-    }
-  }
+  claim if succeeds { is_finite(result.best_effort()) }
 
   check_numbers(:measurements, measurements, @measurement_count())
   if noise is some(level) { check_noise(level) }
