@@ -209,7 +209,8 @@ spec fn Instrument.modes_for(self, measurements: [F64]) -> Truncated {
 }
 
 spec fn Instrument.damped_signal(self, measurements: [F64], damping: F64) -> List<F64> {
-  inversion.signal(@modes_for(measurements), measurements, damping, @signal_size())
+  amplitudes = inversion.amplitudes(@modes, measurements)
+  inversion.signal(@modes_for(measurements), amplitudes, damping, @signal_size())
 }
 
 spec fn Instrument.signal_for(self, measurements: [F64], damping: F64, floor: F64?) -> List<F64> {

@@ -326,10 +326,11 @@ fn Instrument.try_dampings(self, measurements: [F64], dampings: [F64], floor: F6
 
   unmasked = @matrix.unmasked(measurements)
   modes = @truncated(unmasked.size)
+  amplitudes = inversion.amplitudes(@modes, measurements)
   evidence = Evidence.new(modes, measurements, unmasked.size)
   var trials = List<Trial>()
   for damping in dampings {
-    damped = inversion.signal(modes, measurements, damping, @signal_size())
+    damped = inversion.signal(modes, amplitudes, damping, @signal_size())
 
     // An infinite point shows in the residual, unless it's raised first.
     if floor is not none { check_no_overflow(damped) }
@@ -409,7 +410,7 @@ fn Instrument.recovery(
   Trial { damping, residual, .. } = trials[chosen]
   modes = @truncated(@matrix.unmasked(measurements).size)
   amplitudes = inversion.amplitudes(@modes, measurements)
-  damped = inversion.signal(modes, measurements, damping, @signal_size())
+  damped = inversion.signal(modes, amplitudes, damping, @signal_size())
   check_no_overflow(amplitudes)
   check_no_overflow(damped)
   raised = points_below(damped, floor)

@@ -27,13 +27,14 @@ pub fn undo(mode: Mode, amplitude: F64, damping: F64) -> F64 {
 }
 
 // Returns the signal before any point is raised to a floor.
-pub fn signal(modes: Truncated, measurements: [F64], damping: F64, size: Size) -> List<F64> {
+pub fn signal(modes: Truncated, amplitudes: [F64], damping: F64, size: Size) -> List<F64> {
+  require amplitudes.size == modes.all.size
+
   claim result.size == size
 
   var sum = List.filled(size, 0.0)
-  for i, amplitude in amplitudes(modes.clear(), measurements) {
-    mode = modes.all[i]
-    vector.add_scaled(edit sum, undo(mode, amplitude, damping), mode.pattern)
+  for i, mode in modes.clear() {
+    vector.add_scaled(edit sum, undo(mode, amplitudes[i], damping), mode.pattern)
   }
 
   sum

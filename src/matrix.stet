@@ -92,7 +92,7 @@ pub fn Matrix.residual_at(self, positions: [Int], signal: [F64], measurements: [
   vector.root_mean_square(positions.map(at => math.dot(@rows[at], signal) - measurements[at]))
 }
 
-// Returns the residual of a signal of zeros, which misses each measurement by all of it.
-pub fn Matrix.residual_of_zeros(self, measurements: [F64]) -> F64 {
+// The residual of a signal of zeros, which misses each measurement by all of it.
+pub spec fn Matrix.residual_of_zeros(self, measurements: [F64]) -> F64 {
   vector.root_mean_square(@unmasked(measurements).map(at => measurements[at]))
 }

@@ -25,7 +25,7 @@ pub fn Truncated.new(
   others = modes[baseline_count..]
 
   // Without dark readings, the decomposition has applied the cutoff already.
-  cutoff = if unmasked_count > matrix.nonblank_row_count() and others.first() is some(strongest) {
+  cutoff = if others.first() is some(strongest) and unmasked_count > matrix.nonblank_row_count() {
     rounding_error(strongest.singular_value, unmasked_count, matrix.width)
   } else {
     0.0

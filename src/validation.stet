@@ -66,9 +66,12 @@ pub fn baseline_residual(matrix: Matrix, baselines: [Mode], measurements: [F64])
     }
   }
 
+  unmasked = matrix.unmasked(measurements)
+  residual = vector.root_mean_square(unmasked.map(at => rest[at]))
+  residual_of_zeros = vector.root_mean_square(unmasked.map(at => measurements[at]))
+
   // A bare baseline has to be undecided, as zeros are, and a score can beat its rounding error.
-  residual = vector.root_mean_square(matrix.unmasked(measurements).map(at => rest[at]))
-  if is_rounding_error(residual, matrix.residual_of_zeros(measurements)) { 0.0 } else { residual }
+  if is_rounding_error(residual, residual_of_zeros) { 0.0 } else { residual }
 }
 
 // Measuring a bare baseline and fitting it leave about one rounding error of the measurements, and
