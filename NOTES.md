@@ -41,5 +41,5 @@ A row's or a kernel's *magnitude* is the sum of its weights' magnitudes. A kerne
 - A kernel isn't normalized, and one of even size is centered just before its middle.
 - A row's cancellation is its magnitude, over its measurement of a baseline whose largest point is 1. An instrument is refused if those average 1e6 or more for the pattern of any baseline component, with each row counted by that measurement squared. So rows that cancel fully or hardly at all may be heavy or light, but rows that all but cancel are refused once they outweigh those that see the baseline well.
 - `from_kernel` refuses a kernel that's empty or not finite, and a size below 1 or above 2^24, for that reason whatever the limit. Otherwise a limit below 1 refuses every matrix as too large.
-- A bad floor is refused after bad measurements, a bad level and bad dampings, and before `:overflow` and `:noise_needed`, which only good input gets.
+- A bad matrix or kernel is never refused with `:unseen_baseline`. A floor that isn't finite is refused with `:bad_floor`, after bad measurements, a bad level and bad dampings, and before `:overflow` and `:noise_needed`, which only good input gets.
 - One damping that overflows fails the call, even if it wouldn't have been chosen. A floor doesn't hide a point that overflows downward, and one so high that a residual or a band overflows fails the call too.
